@@ -1,0 +1,20 @@
+# Notes
+
+## Open questions about the spec
+- **Which clock?** The spec names no time zone. Days and hours are UTC, as is usual in radio logs and
+  forecasts, so every day has 24 hours.
+- **Does a change wait for the night?** The spec only says that the next day's plan is rebuilt every
+  night. Waiting would leave members on a channel that's no longer licensed, or that a corrected
+  forecast rules out, so an upload or a change of channels takes effect at once. A sheet that was
+  printed before it is then out of date.
+- **Who may read a plan?** The spec gives members no accounts, so anyone who can reach the service may.
+
+## Rules that must always hold
+1. I'm never sent to a channel below the hour's lowest usable frequency (LUF), or above its maximum
+   usable frequency (MUF).
+2. No plan for today or a later day sends me to a channel that we aren't licensed for.
+3. I get the eligible channel nearest 85 percent of the MUF, rounded down, and the lower of two that
+   are equally near.
+4. An hour says that it has no channel when none is eligible, and only then.
+5. The page and net control's sheet show the same plan: all 24 hours of that day's latest forecast.
+6. Only the coordinator changes the channels, and only the forecasting station uploads forecasts.
