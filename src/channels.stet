@@ -1,14 +1,29 @@
 // The routes for the net's licensed channels.
 import json { Json }
-import server/db
+import sql { Row }
+import server/db { Tx }
 import server/http { Anyone }
 import server/verbs { Verbs }
-import ./access
+import ./access { Coordinator }
+import ./choice { Channel }
 
-pub fn add_routes(edit router: http.Router<()>) { router.read("GET /channels", list_channels) }
+pub fn add_routes(edit router: http.Router<Text>) {
+  router.query("GET /channels", (_: Anyone, edit tx: Tx) => list_channels(edit tx))
+  router.change("PUT /channels", replace_channels)
+}
 
-data ChannelList is Json { channels_khz: List<Int> }
+type Licensed = List<Channel> where it.size <= 1000, "can't have more than 1000 channels"
 
-fn list_channels(_: Anyone) -> ChannelList {
-  ChannelList { channels_khz: db.all<Int>("select khz from {access.channels()} order by khz") }
+data ChannelList is Json { channels_khz: Licensed }
+data ChannelRow is Row { khz: Channel }
+
+fn list_channels(edit tx: Tx) -> ChannelList {
+  ChannelList { channels_khz: tx.all<Channel>("select khz from {access.channels()} order by khz") }
+}
+
+fn replace_channels(coordinator: Coordinator, edit tx: Tx, new: ChannelList) -> ChannelList {
+  channels = access.channels_to_change(coordinator)
+  tx.execute("delete from {channels}")
+  _ = tx.insert_all(channels, Set.of(new.channels_khz).map(khz => ChannelRow { khz }))
+  list_channels(edit tx)
 }

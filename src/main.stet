@@ -3,14 +3,17 @@
 
 import cores
 import settings
-import server/auth
 import server/config
 import server/db { Db }
 import server/http
+import ./access
 import ./channels
 import ./database
 
-fn add_routes(edit router: http.Router<()>) {
+fn add_routes(edit router: http.Router<Text>) {
+  // Every write is a PUT that replaces a whole value, so it's safe to repeat without a key.
+  router.ignore_idempotency_keys()
+
   channels.add_routes(edit router)
   router.health("/healthz", () => true)
 }
@@ -19,6 +22,7 @@ fn add_routes(edit router: http.Router<()>) {
 fn main() {
   host = settings.host("HOST") else "127.0.0.1"
   port = settings.port("PORT") else 8080
+  tokens = access.read_tokens()
   http_config = http.Config { max_body: 65_536 }
 
   // Check the settings first, since a migration can't be undone.
@@ -30,7 +34,14 @@ fn main() {
 
   cores.each(config.core_count(port), _ => {
     with Db = opened {
-      http.serve(host, port, http_config, auth.no_sign_in, http.json_errors, add_routes)
+      http.serve(
+        host,
+        port,
+        http_config,
+        request => access.sign_in(request, tokens),
+        http.json_errors,
+        add_routes,
+      )
     }
   })
 }
