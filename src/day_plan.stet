@@ -1,0 +1,48 @@
+// A day's forecast, and the plan that follows from it. Hours are in UTC.
+must not panic
+
+import json { Json }
+import sql { Row }
+import time { Hour }
+import ./choice { Channel, Khz, Window }
+
+pub data Prediction { hour: Hour, luf_khz: Khz, muf_khz: Khz }
+pub Prediction is Json
+pub Prediction is Row
+
+pub fn Prediction.window(self) -> Window { Window { luf_khz: @luf_khz, muf_khz: @muf_khz } }
+
+// The hours may be in any order.
+pub type Forecast = List<Prediction>
+  where has_each_hour_once(it), "must have each hour from 0 to 23 exactly once"
+
+fn has_each_hour_once(predictions: [Prediction]) -> Bool {
+  predictions.size == 24
+    and every hour in 0..24 { predictions.any(prediction => prediction.hour == hour) }
+}
+
+// The channel is none if no licensed channel is eligible.
+pub data PlannedHour { prediction: Prediction, channel_khz: Channel? }
+pub PlannedHour is Row
+
+pub fn plan_hours(licensed: [Channel], forecast: Forecast) -> List<PlannedHour> {
+  // Every hour of the forecast is planned, by its own prediction.
+  claim result.size == forecast.size
+  claim every at, given in forecast {
+    result[at].prediction == given
+      and result[at].channel_khz
+        == choice.choose(licensed, Window { luf_khz: given.luf_khz, muf_khz: given.muf_khz })
+  }
+
+  // No line of the plan names a channel that's unlicensed, or unusable in that line's hour.
+  claim every planned in result {
+    if planned.channel_khz is some(channel) {
+      licensed.has(channel) and planned.prediction.luf_khz <= channel <= planned.prediction.muf_khz
+    }
+  }
+
+  forecast.map(prediction => PlannedHour {
+    prediction,
+    channel_khz: choice.choose(licensed, prediction.window()),
+  })
+}
