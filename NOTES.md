@@ -18,3 +18,10 @@
 4. An hour says that it has no channel when none is eligible, and only then.
 5. The page and net control's sheet show the same plan: all 24 hours of that day's latest forecast.
 6. Only the coordinator changes the channels, and only the forecasting station uploads forecasts.
+
+## Other rules
+- A channel is 1 to 1,000,000 kHz, and a LUF or a MUF is 0 to 1,000,000 kHz. The net may have up to
+  1,000 channels, or none. One that's listed twice counts once.
+- A forecast whose LUF is above its MUF is a blackout and not a mistake. That hour has no channel.
+- A forecast that lacks an hour or repeats one is refused whole, and the earlier one stays.
+- A forecast may be for a past day, or for one up to 366 days ahead.

@@ -11,14 +11,22 @@ import server/verbs { NoDatabase }
 
 // ## Callers
 
-pub type Tokens { coordinator: config.Tokens }
+pub type Tokens { coordinator: config.Tokens, station: config.Tokens }
 
 pub fn read_tokens() -> Tokens {
-  Tokens { coordinator: config.token_from_env("COORDINATOR_TOKEN", "coordinator") }
+  coordinator = config.token_from_env("COORDINATOR_TOKEN", "coordinator")
+  station = config.token_from_env("STATION_TOKEN", "station")
+  if station.overlaps(coordinator) {
+    fail config.invalid("STATION_TOKEN", "it's the same as COORDINATOR_TOKEN")
+  }
+
+  Tokens { coordinator, station }
 }
 
 pub fn sign_in(request: http.SignInRequest, tokens: Tokens) -> auth.SignIn<Text> {
-  auth.by_token(request.bearer(), tokens.coordinator)
+  proof = auth.verify_token(request.bearer(), tokens.coordinator)
+    else auth.verify_token(request.bearer(), tokens.station)
+  auth.by_proof(proof, 0)  // Neither outranks the other, so they're told apart by name.
 }
 
 pub check Coordinator {}
@@ -28,6 +36,19 @@ pub Coordinator is verbs.Caller<Text> {
   fn admit(take by: SignedIn<Text>, _given: (), edit _tx: NoDatabase) -> Coordinator {
     if by.id != "coordinator" { fail error.forbidden("only the coordinator may do this") }
     Coordinator {}
+  }
+}
+
+pub check Station {}
+
+pub Station is verbs.Caller<Text> {
+  checks = ["station"]
+  fn admit(take by: SignedIn<Text>, _given: (), edit _tx: NoDatabase) -> Station {
+    if by.id != "station" {
+      fail error.forbidden("only the forecasting station may do this")
+    }
+
+    Station {}
   }
 }
 
@@ -41,3 +62,13 @@ pub fn channels() -> sql.Rows<Channels> { Channels.rows().read_only() }
 pub fn channels_to_change(_: Coordinator) -> sql.Writable<Channels, sql.Everyone> {
   Channels.rows()
 }
+
+// package.stet lets only plans.stet reach these two, since it keeps them in step with the channels.
+pub type Plans {}
+Plans is tables.Shared { name = "plan" }
+
+pub type PlanHours {}
+PlanHours is tables.Shared { name = "plan_hour" }
+
+pub fn plans() -> sql.Writable<Plans, sql.Everyone> { Plans.rows() }
+pub fn plan_hours() -> sql.Writable<PlanHours, sql.Everyone> { PlanHours.rows() }

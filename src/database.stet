@@ -1,5 +1,7 @@
 // The tables. Frequencies are in whole kilohertz.
-import server/db
+import time { Date }
+import server/db { Tx }
+import server/row
 
 pub type Migrations {}
 
@@ -10,5 +12,25 @@ pub Migrations is db.Schema {
     // Another app has another id, so neither starts on the other's database.
     db.app_id("244479ca46dedcbc"),
     db.step("create_channel", "create table channel (khz integer primary key check (khz > 0))"),
+    // An hour's prediction and its channel share a row, so the database can compare them.
+    db.step(
+      "create_plan",
+      """
+        create table plan (day date primary key, built_at timestamptz not null);
+        create table plan_hour (
+          day date not null references plan,
+          hour integer not null check (hour between 0 and 23),
+          luf_khz integer not null,
+          muf_khz integer not null,
+          channel_khz integer,
+          primary key (day, hour),
+          constraint channel_is_usable check (channel_khz between luf_khz and muf_khz))
+        """,
+    ),
   ]
 }
+
+// Every copy of the server goes by the database's clock, so that they agree on when a day begins.
+pub fn now(edit tx: Tx) -> Moment { row.required(tx.one<Moment>("select now()")) }
+
+pub fn today(edit tx: Tx) -> Date { time.date(now(edit tx)) }

@@ -9,12 +9,14 @@ import server/http
 import ./access
 import ./channels
 import ./database
+import ./forecasts
 
 fn add_routes(edit router: http.Router<Text>) {
   // Every write is a PUT that replaces a whole value, so it's safe to repeat without a key.
   router.ignore_idempotency_keys()
 
   channels.add_routes(edit router)
+  forecasts.add_routes(edit router)
   router.health("/healthz", () => true)
 }
 

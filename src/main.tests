@@ -1,5 +1,6 @@
 // These tests run the real server beside an empty database, on a simulated network and clock.
-import json
+import error
+import json { Json }
 import keys { FakeKeys }
 import server/db { Schema }
 import server/scenarios { Reply, TestClient, anonymous, as_user }
@@ -10,7 +11,9 @@ with scenarios
 // The test database accepts any client, so its password is empty.
 with Keys, KeyChecks = FakeKeys.with_keys([("DATABASE_URL", "".bytes)])
 
-const tokens: List<Str> = ["COORDINATOR_TOKEN=test-token-of-the-coordinator"]
+const tokens: List<Str> = [
+  "COORDINATOR_TOKEN=test-token-of-the-coordinator", "STATION_TOKEN=test-token-of-the-station",
+]
 
 fn with_server(scene: fn()) {
   test_db.run(main, database.Migrations.steps, settings: tokens, scene)
@@ -21,6 +24,21 @@ fn with_token(name: Str) -> TestClient {
 }
 
 fn coordinator() -> TestClient { with_token("coordinator") }
+fn station() -> TestClient { with_token("station") }
+
+// A scene begins on this day, just after 09:00 UTC.
+const today: Str = "2027-03-01"
+const tomorrow: Str = "2027-03-02"
+
+test "the server doesn't start if the station has the coordinator's token" {
+  same: List<Str> = [
+    "COORDINATOR_TOKEN=one-token-for-both-of-them", "STATION_TOKEN=one-token-for-both-of-them",
+  ]
+  test_db.run(main, database.Migrations.steps, autostart: false, settings: same, () => {
+    result = scenarios.run_command("")
+    expect result.exit_code == 2 and result.stderr.contains("same as COORDINATOR_TOKEN")
+  })
+}
 
 // ## Channels
 
@@ -60,6 +78,96 @@ test "only the coordinator changes the channels" {
   with_server(() => {
     expect anonymous().put("/channels", channels_body([3600])).status() == 401
     expect with_token("stranger").put("/channels", channels_body([3600])).status() == 401
+    expect station().put("/channels", channels_body([3600])).status() == 403
     expect listed_channels() == "[]"
+  })
+}
+
+// ## Forecasts
+
+// This has plain Ints, so that a test can send what the server should refuse.
+data SentHour is Json { hour: Int, luf_khz: Int, muf_khz: Int }
+
+fn steady(luf_khz: Int, muf_khz: Int) -> List<SentHour> {
+  List.filled_by(24, hour => SentHour { hour, luf_khz, muf_khz })
+}
+
+fn forecast_body(hours: [SentHour]) -> Text { json.object().put("hours", hours).finish() }
+
+fn upload(day: Str, hours: [SentHour]) -> Reply {
+  station().put("/forecasts/{day}", forecast_body(hours))
+}
+
+fn saved_channels(day: Str) -> List<Text> {
+  test_db.rows("select channel_khz from plan_hour where day::text = {day} order by hour")
+    .map(row => row[0] else "none")
+}
+
+fn all_day(channel: Text) -> List<Text> { List.filled(24, channel) }
+
+test "an upload builds its own day's plan, and a second one replaces it" {
+  with_server(() => {
+    expect put_channels([3600, 7100]).status() == 200
+    for day in [today, tomorrow] { expect upload(day, steady(2000, 9000)).status() == 204 }
+    expect saved_channels(today) == all_day("7100")
+
+    expect upload(today, steady(2000, 5000)).status() == 204
+    expect saved_channels(today) == all_day("3600")
+    expect saved_channels(tomorrow) == all_day("7100")
+
+    expect upload(today, steady(9000, 2000)).status() == 204  // a blackout
+    expect saved_channels(today) == all_day("none")
+  })
+}
+
+test "a bad forecast is refused, and the earlier plan stays" {
+  with_server(() => {
+    expect put_channels([3600, 7100]).status() == 200
+    expect upload(today, steady(2000, 9000)).status() == 204
+
+    others = copy steady(2000, 5000)[..23]
+    expect upload(today, others).status() == 400
+    for (hour, luf_khz, muf_khz) in [
+      (22, 2000, 5000),
+      (24, 2000, 5000),
+      (23, -1, 5000),
+      (23, 2000, 1_000_001),
+    ] {
+      expect upload(today, others + [SentHour { hour, luf_khz, muf_khz }]).status() == 400
+    }
+
+    expect saved_channels(today) == all_day("7100")
+  })
+}
+
+test "a forecast is for a real day, at most 366 days ahead" {
+  with_server(() => {
+    expect upload("2027-02-29", steady(2000, 9000)).status() == 404
+    expect upload("2027-02-28", steady(2000, 9000)).status() == 204
+    expect upload("2028-03-01", steady(2000, 9000)).status() == 204
+    expect upload("2028-03-02", steady(2000, 9000)).status() == 400
+  })
+}
+
+test "only the station uploads forecasts" {
+  with_server(() => {
+    body = forecast_body(steady(2000, 9000))
+    expect anonymous().put("/forecasts/{today}", body).status() == 401
+    expect with_token("stranger").put("/forecasts/{today}", body).status() == 401
+    expect coordinator().put("/forecasts/{today}", body).status() == 403
+    expect saved_channels(today).is_empty()
+  })
+}
+
+test "the database itself refuses a channel outside its hour's usable frequencies" {
+  with_server(() => {
+    expect upload(today, steady(2000, 9000)).status() == 204
+    with db.Pool = db.new_pool(), db.Db = test_db.of_scene() {
+      for khz in [1999, 9001] {
+        expect db.transaction(
+          tx => tx.execute("update plan_hour set channel_khz = {khz}")
+        ) fails error.Error { cause: :constraint("channel_is_usable"), .. }
+      }
+    }
   })
 }

@@ -1,0 +1,26 @@
+// The route by which the forecasting station uploads a day's predictions.
+import error
+import json { Json }
+import time { Date }
+import server/db { Tx }
+import server/http
+import server/verbs { Verbs }
+import ./access { Station }
+import ./database
+import ./day_plan { Forecast }
+import ./plans
+
+pub fn add_routes(edit router: http.Router<Text>) { router.change("PUT /forecasts/:day", upload) }
+
+// This bounds the plans that one change of channels has to rebuild.
+const max_days_ahead = 366
+
+data Upload is Json { hours: Forecast }
+
+fn upload(station: Station, edit tx: Tx, day: Date, new: Upload) {
+  if time.days_between(database.today(edit tx), day) > max_days_ahead {
+    fail error.bad_request("that day is more than {max_days_ahead} days ahead")
+  }
+
+  plans.save_forecast(station, edit tx, day, new.hours)
+}

@@ -1,0 +1,27 @@
+// The saved plans. A plan is built in the same transaction as each change to what it depends on, so
+// a reader never sees one that's out of date.
+import sql { Row }
+import time { Date }
+import server/db { Tx }
+import ./access { Station }
+import ./choice { Channel }
+import ./day_plan { Forecast, PlannedHour }
+
+// Replaces any earlier forecast for the day.
+pub fn save_forecast(_: Station, edit tx: Tx, day: Date, forecast: Forecast) {
+  build(edit tx, day, forecast)
+}
+
+data HourRow is Row { day: Date, planned: PlannedHour }
+
+fn build(edit tx: Tx, day: Date, forecast: Forecast) {
+  licensed = tx.all<Channel>("select khz from {access.channels()}")
+  rows = day_plan.plan_hours(licensed, forecast).map(planned => HourRow { day, planned })
+
+  tx.execute("""
+    insert into {access.plans()} (day, built_at) values ({day}, now())
+    on conflict (day) do update set built_at = excluded.built_at
+    """)
+  tx.execute("delete from {access.plan_hours()} where day = {day}")
+  _ = tx.insert_all(access.plan_hours(), rows)
+}
