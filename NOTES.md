@@ -25,3 +25,4 @@
 - A forecast whose LUF is above its MUF is a blackout and not a mistake. That hour has no channel.
 - A forecast that lacks an hour or repeats one is refused whole, and the earlier one stays.
 - A forecast may be for a past day, or for one up to 366 days ahead.
+- A change of channels rebuilds today's plan and every later one. A past day keeps the plan it had.

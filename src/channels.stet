@@ -6,6 +6,7 @@ import server/http { Anyone }
 import server/verbs { Verbs }
 import ./access { Coordinator }
 import ./choice { Channel }
+import ./plans
 
 pub fn add_routes(edit router: http.Router<Text>) {
   router.query("GET /channels", (_: Anyone, edit tx: Tx) => list_channels(edit tx))
@@ -25,5 +26,6 @@ fn replace_channels(coordinator: Coordinator, edit tx: Tx, new: ChannelList) -> 
   channels = access.channels_to_change(coordinator)
   tx.execute("delete from {channels}")
   _ = tx.insert_all(channels, Set.of(new.channels_khz).map(khz => ChannelRow { khz }))
+  plans.rebuild_from_today(edit tx)
   list_channels(edit tx)
 }

@@ -30,7 +30,8 @@ fn main() {
   // Check the settings first, since a migration can't be undone.
   http_config.validate(host)
 
-  // Transactions behave as if they ran one at a time, across all copies of the server.
+  // Transactions behave as if they ran one at a time, across all copies of the server. That
+  // keeps an upload from planning with a channel that's being withdrawn at the same moment.
   var opened = db.open_from_settings(db.all_serializable())
   opened.migrate<database.Migrations>()
 

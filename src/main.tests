@@ -2,6 +2,7 @@
 import error
 import json { Json }
 import keys { FakeKeys }
+import tasks
 import server/db { Schema }
 import server/scenarios { Reply, TestClient, anonymous, as_user }
 import server/test_db
@@ -169,5 +170,72 @@ test "the database itself refuses a channel outside its hour's usable frequencie
         ) fails error.Error { cause: :constraint("channel_is_usable"), .. }
       }
     }
+  })
+}
+
+// ## Changes of channels
+
+test "a change of channels reaches today's plan and every later one, but not a past one" {
+  with_server(() => {
+    (yesterday, current_days) = ("2027-02-28", [today, tomorrow, "2027-06-01"])
+    expect put_channels([3600, 7100]).status() == 200
+    expect upload(yesterday, steady(2000, 9000)).status() == 204
+    for day in current_days { expect upload(day, steady(2000, 9000)).status() == 204 }
+
+    expect put_channels([3600]).status() == 200
+    for day in current_days { expect saved_channels(day) == all_day("3600") }
+
+    expect put_channels([]).status() == 200
+    for day in current_days { expect saved_channels(day) == all_day("none") }
+
+    expect put_channels([3600, 7600]).status() == 200
+    for day in current_days { expect saved_channels(day) == all_day("7600") }
+    expect saved_channels(yesterday) == all_day("7100")
+  })
+}
+
+test "a channel that's withdrawn during two uploads is in neither plan" {
+  with_server(() => {
+    expect put_channels([3600, 7100]).status() == 200
+    statuses = tasks.map_index(3, caller => match caller {
+      0 => put_channels([3600]).status()
+      1 => upload(today, steady(2000, 9000)).status()
+      else => upload(tomorrow, steady(2000, 9000)).status()
+    })
+
+    expect statuses == [200, 204, 204]
+    for day in [today, tomorrow] { expect saved_channels(day) == all_day("3600") }
+  })
+}
+
+// Each pair of a saved list and a saved MUF has its own channel, so a stale or torn plan shows.
+test "whatever fails, the plan agrees with the channels and the forecast that were saved" {
+  set_time_limit(5m)
+  with_server(() => {
+    expect put_channels([3600, 7100]).status() == 200
+    expect upload(today, steady(2000, 9000)).status() == 204
+
+    replies = simulate(() => tasks.map_index(2, caller => {
+      if caller == 0 { put_channels([4000, 7600]) } else { upload(today, steady(2000, 5000)) }
+    }))
+
+    // A write whose client was cut off may still be running, so one statement reads everything.
+    saved = test_db.rows("""
+      select concat_ws(' ', (select array_agg(khz order by khz) from channel), muf_khz, channel_khz)
+      from plan_hour
+      """)
+      .map(row => row[0] else panic("concat_ws is never null"))
+
+    (has_new_channels, has_new_forecast) =
+      (saved[0].contains("4000,7600"), saved[0].contains("5000"))
+    if replies[0].end is :status(200) { expect has_new_channels }
+    if replies[1].end is :status(204) { expect has_new_forecast }
+
+    expect saved == all_day(match (has_new_channels, has_new_forecast) {
+      (false, false) => `{3600,7100} 9000 7100`
+      (false, true) => `{3600,7100} 5000 3600`
+      (true, false) => `{4000,7600} 9000 7600`
+      (true, true) => `{4000,7600} 5000 4000`
+    })
   })
 }

@@ -5,11 +5,26 @@ import time { Date }
 import server/db { Tx }
 import ./access { Station }
 import ./choice { Channel }
-import ./day_plan { Forecast, PlannedHour }
+import ./database
+import ./day_plan { Forecast, PlannedHour, Prediction }
 
 // Replaces any earlier forecast for the day.
 pub fn save_forecast(_: Station, edit tx: Tx, day: Date, forecast: Forecast) {
   build(edit tx, day, forecast)
+}
+
+// Call this when the channels change. A past day keeps the plan that it had.
+pub fn rebuild_from_today(edit tx: Tx) {
+  today = database.today(edit tx)
+  for day in tx.all<Date>("select day from {access.plans()} where day >= {today} order by day") {
+    rebuild(edit tx, day)
+  }
+}
+
+// Plans a day again from its saved forecast, which it has to have.
+fn rebuild(edit tx: Tx, day: Date) {
+  saved = tx.all<Prediction>("select * from {access.plan_hours()} where day = {day}")
+  build(edit tx, day, Forecast.of(saved) else panic("a plan is saved with all of its hours"))
 }
 
 data HourRow is Row { day: Date, planned: PlannedHour }
