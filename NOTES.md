@@ -25,4 +25,7 @@
 - A forecast whose LUF is above its MUF is a blackout and not a mistake. That hour has no channel.
 - A forecast that lacks an hour or repeats one is refused whole, and the earlier one stays.
 - A forecast may be for a past day, or for one up to 366 days ahead.
-- A change of channels rebuilds today's plan and every later one. A past day keeps the plan it had.
+- A change of channels rebuilds today's plan and every later one. A past day keeps the plan it had, and
+  its page warns that the day has passed.
+- A day with no forecast has no plan. Its page says so, with status 404.
+- Today's page marks the current hour. Every page reloads itself once a minute.

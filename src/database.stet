@@ -30,6 +30,9 @@ pub Migrations is db.Schema {
   ]
 }
 
+// A date that the database can hold. Its calendar has no year 0.
+pub type Day = Date where it.year >= 1
+
 // Every copy of the server goes by the database's clock, so that they agree on when a day begins.
 pub fn now(edit tx: Tx) -> Moment { row.required(tx.one<Moment>("select now()")) }
 

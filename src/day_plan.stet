@@ -25,6 +25,10 @@ fn has_each_hour_once(predictions: [Prediction]) -> Bool {
 pub data PlannedHour { prediction: Prediction, channel_khz: Channel? }
 pub PlannedHour is Row
 
+pub const no_channel_text: Str = "No eligible channel"
+
+pub fn PlannedHour.start_text(self) -> Text { "{@prediction.hour.zero_pad(2)}:00" }
+
 pub fn plan_hours(licensed: [Channel], forecast: Forecast) -> List<PlannedHour> {
   // Every hour of the forecast is planned, by its own prediction.
   claim result.size == forecast.size

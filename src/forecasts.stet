@@ -1,12 +1,12 @@
 // The route by which the forecasting station uploads a day's predictions.
 import error
 import json { Json }
-import time { Date }
+import time
 import server/db { Tx }
 import server/http
 import server/verbs { Verbs }
 import ./access { Station }
-import ./database
+import ./database { Day }
 import ./day_plan { Forecast }
 import ./plans
 
@@ -17,7 +17,7 @@ const max_days_ahead = 366
 
 data Upload is Json { hours: Forecast }
 
-fn upload(station: Station, edit tx: Tx, day: Date, new: Upload) {
+fn upload(station: Station, edit tx: Tx, day: Day, new: Upload) {
   if time.days_between(database.today(edit tx), day) > max_days_ahead {
     fail error.bad_request("that day is more than {max_days_ahead} days ahead")
   }

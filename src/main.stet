@@ -10,6 +10,7 @@ import ./access
 import ./channels
 import ./database
 import ./forecasts
+import ./pages
 
 fn add_routes(edit router: http.Router<Text>) {
   // Every write is a PUT that replaces a whole value, so it's safe to repeat without a key.
@@ -17,6 +18,7 @@ fn add_routes(edit router: http.Router<Text>) {
 
   channels.add_routes(edit router)
   forecasts.add_routes(edit router)
+  pages.add_routes(edit router)
   router.health("/healthz", () => true)
 }
 

@@ -4,7 +4,7 @@ import json { Json }
 import keys { FakeKeys }
 import tasks
 import server/db { Schema }
-import server/scenarios { Reply, TestClient, anonymous, as_user }
+import server/scenarios { Reply, TestClient, anonymous, as_user, move_clock }
 import server/test_db
 
 with scenarios
@@ -144,6 +144,7 @@ test "a bad forecast is refused, and the earlier plan stays" {
 test "a forecast is for a real day, at most 366 days ahead" {
   with_server(() => {
     expect upload("2027-02-29", steady(2000, 9000)).status() == 404
+    expect upload("0000-01-01", steady(2000, 9000)).status() == 404
     expect upload("2027-02-28", steady(2000, 9000)).status() == 204
     expect upload("2028-03-01", steady(2000, 9000)).status() == 204
     expect upload("2028-03-02", steady(2000, 9000)).status() == 400
@@ -237,5 +238,89 @@ test "whatever fails, the plan agrees with the channels and the forecast that we
       (true, false) => `{4000,7600} 9000 7600`
       (true, true) => `{4000,7600} 5000 4000`
     })
+  })
+}
+
+// ## Pages
+
+// Returns the text of each cell, for each row in the body of the page's table.
+fn page_rows(path: Str) -> List<List<Text>> {
+  body = anonymous().get(path).body.cut_text("<tbody").1 else return []
+  rows = body.cut_text("</tbody>").0.split_text("<tr").list()
+  rows[1..].map(row => row.split('<').filter_map(piece => {
+    text = (try piece.cut('>').1).trim()
+    if text.is_empty() { none } else { some(copy text) }
+  }))
+}
+
+// With the channels 3600, 7100 and 8200, this has a different case in each of a few hours.
+fn varied_day() -> List<SentHour> {
+  var hours = steady(2000, 5000)
+  hours[0] = SentHour { hour: 0, luf_khz: 2000, muf_khz: 3599 }    // The MUF is below them all.
+  hours[9] = SentHour { hour: 9, luf_khz: 2000, muf_khz: 9000 }    // a tie
+  hours[10] = SentHour { hour: 10, luf_khz: 7101, muf_khz: 8201 }  // The nearest is absorbed.
+  hours[23] = SentHour { hour: 23, luf_khz: 9000, muf_khz: 5000 }  // a blackout
+  hours
+}
+
+fn upload_varied_day(day: Str) {
+  expect put_channels([8200, 3600, 7100]).status() == 200
+  expect upload(day, varied_day().reversed()).status() == 204
+}
+
+test "a day's page shows every hour in order, and says when one has no channel" {
+  with_server(() => {
+    upload_varied_day(tomorrow)
+    rows = page_rows("/plans/{tomorrow}")
+    expect rows.size == 24
+    for hour, row in rows {
+      expect row.join("|") == match hour {
+        0 => "00:00|No eligible channel|2000|3059|3599"
+        9 => "09:00|7100 kHz|2000|7650|9000"
+        10 => "10:00|8200 kHz|7101|6970|8201"
+        23 => "23:00|No eligible channel|9000|4250|5000"
+        else => "{hour.zero_pad(2)}:00|3600 kHz|2000|4250|5000"
+      }
+    }
+
+    reply = anonymous().get("/plans/{tomorrow}")
+    expect reply.status() == 200 and reply.header("content-type").starts_with("text/html")
+    expect reply.header("cache-control").contains("no-store")
+    expect reply.contains("/plans/2027-03-01") and reply.contains("/plans/2027-03-03")
+    expect not reply.contains("Now, in") and not reply.contains("has passed")
+  })
+}
+
+test "the front page follows the hour and the day" {
+  with_server(() => {
+    upload_varied_day(today)
+    expect upload(tomorrow, steady(2000, 9600)).status() == 204
+    expect anonymous().get("/").body.contains("09:00 UTC hour: <strong>7100 kHz")
+
+    move_clock(14h)
+    expect anonymous().get("/").body.contains("23:00 UTC hour: <strong>No eligible channel")
+
+    move_clock(1h)
+    expect anonymous().get("/").body.contains("00:00 UTC hour: <strong>8200 kHz")
+    expect page_rows("/") == page_rows("/plans/{tomorrow}")
+    expect anonymous().get("/plans/{today}").contains("This day has passed")
+  })
+}
+
+test "a day with no forecast says so, and doesn't borrow another day's plan" {
+  with_server(() => {
+    upload_varied_day("2027-02-28")
+    for path in ["/", "/plans/{tomorrow}", "/plans/0001-01-01", "/plans/9999-12-31"] {
+      reply = anonymous().get(path)
+      expect reply.status() == 404 and reply.contains("no forecast has been uploaded")
+    }
+  })
+}
+
+test "a day that isn't in the calendar has no page" {
+  with_server(() => {
+    for day in ["0000-01-01", "2027-02-29", "soon"] {
+      expect anonymous().get("/plans/{day}").status() == 404
+    }
   })
 }

@@ -2,11 +2,24 @@
 // a reader never sees one that's out of date.
 import sql { Row }
 import time { Date }
+import zone
 import server/db { Tx }
 import ./access { Station }
 import ./choice { Channel }
 import ./database
 import ./day_plan { Forecast, PlannedHour, Prediction }
+
+// The hours are in order.
+pub data Plan { day: Date, built_at: Moment, hours: List<PlannedHour> }
+
+pub fn Plan.built_text(self) -> Text { zone.format("%Y-%m-%d %H:%M:%S", @built_at) }
+
+// Returns none if no forecast has been uploaded for the day.
+pub fn find(edit tx: Tx, day: Date) -> Plan? {
+  built_at = try tx.one<Moment>("select built_at from {access.plans()} where day = {day}")
+  hours = tx.all<PlannedHour>("select * from {access.plan_hours()} where day = {day} order by hour")
+  Plan { day, built_at, hours }
+}
 
 // Replaces any earlier forecast for the day.
 pub fn save_forecast(_: Station, edit tx: Tx, day: Date, forecast: Forecast) {
