@@ -27,5 +27,5 @@
 - A forecast may be for a past day, or for one up to 366 days ahead.
 - A change of channels rebuilds today's plan and every later one. A past day keeps the plan it had, and
   its page warns that the day has passed.
-- A day with no forecast has no plan. Its page says so, with status 404.
+- A day with no forecast has no plan. Its page says so, and both that and its sheet have status 404.
 - Today's page marks the current hour. Every page reloads itself once a minute.

@@ -11,6 +11,7 @@ import ./channels
 import ./database
 import ./forecasts
 import ./pages
+import ./sheet
 
 fn add_routes(edit router: http.Router<Text>) {
   // Every write is a PUT that replaces a whole value, so it's safe to repeat without a key.
@@ -19,6 +20,7 @@ fn add_routes(edit router: http.Router<Text>) {
   channels.add_routes(edit router)
   forecasts.add_routes(edit router)
   pages.add_routes(edit router)
+  sheet.add_routes(edit router)
   router.health("/healthz", () => true)
 }
 

@@ -1,4 +1,5 @@
 // These tests run the real server beside an empty database, on a simulated network and clock.
+import csv
 import error
 import json { Json }
 import keys { FakeKeys }
@@ -322,5 +323,39 @@ test "a day that isn't in the calendar has no page" {
     for day in ["0000-01-01", "2027-02-29", "soon"] {
       expect anonymous().get("/plans/{day}").status() == 404
     }
+  })
+}
+
+// ## Sheets
+
+fn sheet_rows(day: Str) -> List<List<Text>> {
+  csv.rows(anonymous().get("/plans/{day}/sheet.csv").body, ',')
+}
+
+test "the sheet has the same plan as the page" {
+  with_server(() => {
+    upload_varied_day(today)
+    rows = sheet_rows(today)
+    expect rows[0].join("|")
+      == "Day|Hour (UTC)|Channel (kHz)|LUF (kHz)|Target (kHz)|MUF (kHz)|Built (UTC)"
+    expect rows[1][..6].join("|") == "2027-03-01|00:00|No eligible channel|2000|3059|3599"
+    expect rows[10][..6].join("|") == "2027-03-01|09:00|7100|2000|7650|9000"
+    expect rows[10][6].starts_with("2027-03-01 09:00:")
+    expect rows[1..].map(row => row[1..6].join("|"))
+      == page_rows("/").map(row => row.join("|").replace(" kHz", ""))
+  })
+}
+
+test "the page links to the sheet, which downloads as a file named for its day" {
+  with_server(() => {
+    path = "/plans/{today}/sheet.csv"
+    expect anonymous().get(path).status() == 404
+
+    upload_varied_day(today)
+    expect anonymous().get("/").contains(path)
+    reply = anonymous().get(path)
+    expect reply.header("content-type").starts_with("text/csv")
+    expect reply.header("content-disposition").contains("channel-plan-2027-03-01.csv")
+    expect reply.header("cache-control").contains("no-store")
   })
 }

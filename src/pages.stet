@@ -82,6 +82,7 @@ fn plan_section(plan: Plan, now: Moment) -> Html {
 
   """
     {notice}
+    <p class="download"><a href="/plans/{plan.day}/sheet.csv">Download the CSV sheet</a></p>
     <table>
       <thead><tr>
         <th scope="col">Hour (UTC)</th>

@@ -1,0 +1,40 @@
+// The CSV sheet that net control prints.
+import csv
+import error
+import server/db { Tx }
+import server/http { Anyone }
+import server/sheets
+import server/verbs { Verbs }
+import ./database { Day }
+import ./day_plan
+import ./plans
+
+pub fn add_routes(edit router: http.Router<Text>) {
+  router.query("GET /plans/:day/sheet.csv", download)
+}
+
+// Each row has the day and the time of the build, so that a printed sheet can be told from a newer
+// one.
+fn download(_: Anyone, edit tx: Tx, day: Day) -> http.Response {
+  plan =
+    plans.find(edit tx, day) else fail error.not_found("no forecast has been uploaded for this day")
+
+  var sheet = csv.Writer.for_people(',')
+  sheet.write_row([
+    "Day", "Hour (UTC)", "Channel (kHz)", "LUF (kHz)", "Target (kHz)", "MUF (kHz)", "Built (UTC)",
+  ])
+  for planned in plan.hours {
+    window = planned.prediction.window()
+    sheet.write_row([
+      "{day}",
+      planned.start_text(),
+      if planned.channel_khz is some(khz) { "{khz}" } else { day_plan.no_channel_text },
+      "{window.luf_khz}",
+      "{window.target_khz()}",
+      "{window.muf_khz}",
+      plan.built_text(),
+    ])
+  }
+
+  sheets.download("channel-plan-{day}.csv", sheet).header("cache-control", "no-store")
+}
