@@ -6,7 +6,10 @@
 - **Does a change wait for the night?** The spec only says that the next day's plan is rebuilt every
   night. Waiting would leave members on a channel that's no longer licensed, or that a corrected
   forecast rules out, so an upload or a change of channels takes effect at once. A sheet that was
-  printed before it is then out of date.
+  printed before it is then out of date. The nightly rebuild still runs, and normally confirms
+  the plan that's there.
+- **When is night?** The spec names no region. The rebuild is at 22:00 UTC unless `REBUILD_HOUR` says
+  otherwise, and "the next day" is the next UTC day.
 - **Who may read a plan?** The spec gives members no accounts, so anyone who can reach the service may.
 
 ## Rules that must always hold
@@ -29,3 +32,5 @@
   its page warns that the day has passed.
 - A day with no forecast has no plan. Its page says so, and both that and its sheet have status 404.
 - Today's page marks the current hour. Every page reloads itself once a minute.
+- If the next day has no forecast, the nightly rebuild logs a warning. If the server was off at its
+  hour, it runs once at the next start, for the day after that start.

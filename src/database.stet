@@ -1,6 +1,7 @@
 // The tables. Frequencies are in whole kilohertz.
 import time { Date }
 import server/db { Tx }
+import server/jobs_sql
 import server/row
 
 pub type Migrations {}
@@ -27,6 +28,7 @@ pub Migrations is db.Schema {
           constraint channel_is_usable check (channel_khz between luf_khz and muf_khz))
         """,
     ),
+    jobs_sql.create_calls_table,
   ]
 }
 

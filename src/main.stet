@@ -3,6 +3,7 @@
 
 import cores
 import settings
+import time { Hour }
 import server/config
 import server/db { Db }
 import server/http
@@ -10,10 +11,11 @@ import ./access
 import ./channels
 import ./database
 import ./forecasts
+import ./nightly
 import ./pages
 import ./sheet
 
-fn add_routes(edit router: http.Router<Text>) {
+fn add_routes(edit router: http.Router<Text>, rebuild_hour: Hour) {
   // Every write is a PUT that replaces a whole value, so it's safe to repeat without a key.
   router.ignore_idempotency_keys()
 
@@ -21,6 +23,7 @@ fn add_routes(edit router: http.Router<Text>) {
   forecasts.add_routes(edit router)
   pages.add_routes(edit router)
   sheet.add_routes(edit router)
+  router.background(() => nightly.run(rebuild_hour))
   router.health("/healthz", () => true)
 }
 
@@ -29,6 +32,7 @@ fn main() {
   host = settings.host("HOST") else "127.0.0.1"
   port = settings.port("PORT") else 8080
   tokens = access.read_tokens()
+  rebuild_hour = nightly.read_hour()
   http_config = http.Config { max_body: 65_536 }
 
   // Check the settings first, since a migration can't be undone.
@@ -47,7 +51,7 @@ fn main() {
         http_config,
         request => access.sign_in(request, tokens),
         http.json_errors,
-        add_routes,
+        router => add_routes(edit router, rebuild_hour),
       )
     }
   })

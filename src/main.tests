@@ -5,7 +5,10 @@ import json { Json }
 import keys { FakeKeys }
 import tasks
 import server/db { Schema }
-import server/scenarios { Reply, TestClient, anonymous, as_user, move_clock }
+import server/scenarios {
+  Reply, TestClient, anonymous, as_user, becomes_true, checkpoint, consistently, kill, move_clock,
+  start, wait,
+}
 import server/test_db
 
 with scenarios
@@ -357,5 +360,59 @@ test "the page links to the sheet, which downloads as a file named for its day" 
     expect reply.header("content-type").starts_with("text/csv")
     expect reply.header("content-disposition").contains("channel-plan-2027-03-01.csv")
     expect reply.header("cache-control").contains("no-store")
+  })
+}
+
+// ## The nightly rebuild
+
+// This goes around the routes, so that nothing but the nightly job can bring it into a plan.
+fn license_in_database(khz: Int) {
+  with db.Pool = db.new_pool(), db.Db = test_db.of_scene() {
+    db.transaction(tx => tx.execute("insert into channel values ({khz})"))
+  }
+}
+
+test "each night, the next day's plan is rebuilt, and no other" {
+  with_server(() => {
+    day_after = "2027-03-03"
+    for day in [today, tomorrow, day_after] {
+      expect upload(day, steady(2000, 9000)).status() == 204
+    }
+
+    license_in_database(7100)
+
+    move_clock(12h + 58m)
+    expect consistently(30s, () => saved_channels(tomorrow) == all_day("none"))
+
+    move_clock(2m)
+    expect becomes_true(30s, () => saved_channels(tomorrow) == all_day("7100"))
+    expect anonymous().get("/plans/{tomorrow}").contains("Built 2027-03-01 22:0")
+    for day in [today, day_after] { expect saved_channels(day) == all_day("none") }
+
+    move_clock(24h)
+    expect becomes_true(30s, () => saved_channels(day_after) == all_day("7100"))
+  })
+}
+
+test "a night that the server missed is made up when it starts" {
+  with_server(() => {
+    expect upload(tomorrow, steady(2000, 9000)).status() == 204
+    license_in_database(7100)
+    wait(30s)
+    kill()
+    wait(14h)
+    start([])
+    expect becomes_true(30s, () => saved_channels(tomorrow) == all_day("7100"))
+  })
+}
+
+test "at REBUILD_HOUR, a next day with no forecast is logged, and gets no plan" {
+  test_db.run(main, database.Migrations.steps, settings: tokens + ["REBUILD_HOUR=10"], () => {
+    upload_varied_day(today)
+    wait(30s)
+    since = checkpoint()
+    move_clock(1h)
+    expect becomes_true(30s, () => since.was_logged("there is no plan for 2027-03-02"))
+    expect anonymous().get("/plans/{tomorrow}").status() == 404
   })
 }

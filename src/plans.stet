@@ -35,7 +35,7 @@ pub fn rebuild_from_today(edit tx: Tx) {
 }
 
 // Plans a day again from its saved forecast, which it has to have.
-fn rebuild(edit tx: Tx, day: Date) {
+pub fn rebuild(edit tx: Tx, day: Date) {
   saved = tx.all<Prediction>("select * from {access.plan_hours()} where day = {day}")
   build(edit tx, day, Forecast.of(saved) else panic("a plan is saved with all of its hours"))
 }
