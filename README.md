@@ -1,3 +1,64 @@
 # Net Channel Hour Plan
 
-An HTTP service on Postgres that picks a shortwave channel for each hour of an emergency net's day.
+An HTTP service on Postgres that picks a shortwave channel for each hour of an emergency net's day:
+the licensed channel nearest 85 percent of the path's maximum usable frequency (MUF), among those
+from its lowest usable frequency (LUF) up to the MUF. Members read the plan as a web page, and net
+control prints it as a CSV sheet. Frequencies are whole kilohertz, and days and hours are UTC.
+
+A day's plan is built when its forecast is uploaded, and again when the channels change. The next
+day's is also rebuilt every night. NOTES.md has the finer rules.
+
+## Running it
+It needs Postgres 14 or later. This builds it, and serves it at http://127.0.0.1:8080 on a
+development database, or on the one that `DATABASE_URL` names:
+
+    export COORDINATOR_TOKEN=$(openssl rand -hex 16) STATION_TOKEN=$(openssl rand -hex 16)
+    stet build
+    kit/bin/with-database tmp/main &
+
+Once it prints `ready`, enter the channels, upload a forecast for today, and read the plan:
+
+    today=$(date -u +%F)
+    hours=$(seq -s, -f '{"hour": %g, "luf_khz": 3000, "muf_khz": 9000}' 0 23)
+    curl -X PUT 127.0.0.1:8080/channels -H "Authorization: Bearer $COORDINATOR_TOKEN" \
+      --json '{"channels_khz": [3600, 5357, 7100, 10130]}'
+    curl -X PUT 127.0.0.1:8080/forecasts/$today -H "Authorization: Bearer $STATION_TOKEN" \
+      --json "{\"hours\": [$hours]}"
+    curl 127.0.0.1:8080/plans/$today/sheet.csv
+
+| Route | Who | What it does |
+|-|-|-|
+| `GET /` | Anyone | Today's plan, as a web page |
+| `GET /plans/DAY` | Anyone | The page for a day, such as 2027-03-01 |
+| `GET /plans/DAY/sheet.csv` | Anyone | The same plan as a CSV sheet |
+| `GET /channels` | Anyone | Lists the licensed channels |
+| `PUT /channels` | The coordinator | Replaces the whole list |
+| `PUT /forecasts/DAY` | The station | Replaces the day's 24 predictions |
+| `GET /healthz` | Anyone | Says whether the server is up |
+
+| Setting | Meaning |
+|-|-|
+| `COORDINATOR_TOKEN`, `STATION_TOKEN` | Two different secrets, both required. One under 16 bytes gets a warning |
+| `DATABASE_URL` | The Postgres database. The server creates its own tables |
+| `REBUILD_HOUR` | The UTC hour of the nightly rebuild, 22 by default |
+| `HOST`, `PORT` | Where to listen, 127.0.0.1 and 8080 by default |
+| `HOSTS` | The domain names that it answers to |
+
+It speaks plain HTTP, so put it behind a proxy with TLS before the tokens cross a network.
+
+## What's proved, and what's tested
+**Proved,** for any list of channels and any forecast that the planning code is given:
+- The target is 85 percent of the MUF, rounded down.
+- A chosen channel is on the list, and is never below its hour's LUF or above its MUF.
+- No eligible channel is nearer the target, and a tie goes to the lower frequency.
+- An hour has no channel only if none is eligible.
+- Each hour of the forecast is planned by its own prediction.
+
+**Checked at run time:** each upload has every hour once, with its numbers in range, and the database
+refuses to save a channel outside its hour's LUF and MUF.
+
+**Only tested:**
+- Saved plans follow the latest channels and forecast, even when writes race or the server crashes.
+- The page and the sheet show the saved plan.
+- The nightly rebuild.
+- Only the coordinator and the station can write, and each only its own data.
