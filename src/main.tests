@@ -34,6 +34,7 @@ fn station() -> TestClient { with_token("station") }
 // A scene begins on this day, just after 09:00 UTC.
 const today: Str = "2027-03-01"
 const tomorrow: Str = "2027-03-02"
+const yesterday: Str = "2027-02-28"
 
 test "the server doesn't start if the station has the coordinator's token" {
   same: List<Str> = [
@@ -182,7 +183,7 @@ test "the database itself refuses a channel outside its hour's usable frequencie
 
 test "a change of channels reaches today's plan and every later one, but not a past one" {
   with_server(() => {
-    (yesterday, current_days) = ("2027-02-28", [today, tomorrow, "2027-06-01"])
+    current_days = [today, tomorrow, "2027-06-01"]
     expect put_channels([3600, 7100]).status() == 200
     expect upload(yesterday, steady(2000, 9000)).status() == 204
     for day in current_days { expect upload(day, steady(2000, 9000)).status() == 204 }
@@ -308,6 +309,39 @@ test "the front page follows the hour and the day" {
     expect anonymous().get("/").body.contains("00:00 UTC hour: <strong>8200 kHz")
     expect page_rows("/") == page_rows("/plans/{tomorrow}")
     expect anonymous().get("/plans/{today}").contains("This day has passed")
+  })
+}
+
+// Returns the hour of each row that the page marks.
+fn marked_hours(path: Str) -> List<Text> {
+  parts = anonymous().get(path).body.split_text(`<tr class="now">`).list()
+  parts[1..].map(row => copy row.cut_text("</th>").0.last_bytes(5))
+}
+
+test "today's page marks the current hour's row, and no other row or day is marked" {
+  with_server(() => {
+    for day in [yesterday, today, tomorrow] { upload_varied_day(day) }
+    expect anonymous().get("/").body.contains("tr.now \{ background:")
+
+    for hour in 9..24 {
+      for path in ["/", "/plans/{today}"] { expect marked_hours(path) == ["{hour.zero_pad(2)}:00"] }
+      for day in [yesterday, tomorrow] { expect marked_hours("/plans/{day}").is_empty() }
+      move_clock(1h)
+    }
+
+    for path in ["/", "/plans/{tomorrow}"] { expect marked_hours(path) == ["00:00"] }
+    expect marked_hours("/plans/{today}").is_empty()
+  })
+}
+
+test "every page reloads itself once a minute, even one that has no plan yet" {
+  with_server(() => {
+    for day in [yesterday, today, tomorrow] { upload_varied_day(day) }
+    for path in ["/", "/plans/{yesterday}", "/plans/{tomorrow}", "/plans/2027-06-01"] {
+      reply = anonymous().get(path)
+      expect reply.body.count(`<meta http-equiv="refresh" content="60">`) == 1
+      expect reply.header("cache-control").contains("no-store")
+    }
   })
 }
 
