@@ -397,6 +397,43 @@ test "the page links to the sheet, which downloads as a file named for its day" 
   })
 }
 
+// ## The ends of the ranges
+
+test "the lowest and the highest frequencies are accepted, and shown on the page and the sheet" {
+  // Each has a LUF, a MUF, the target and the channel.
+  cases: List<(Int, Int, Int, Int?)> = [
+    (0, 0, 0, none),
+    (0, 1, 0, 1),
+    (0, 1_000_000, 850_000, 1_000_000),
+    (1_000_000, 1_000_000, 850_000, 1_000_000),
+    (1_000_000, 0, 0, none),
+    (0, 999_999, 849_999, 1),
+  ]
+
+  with_server(() => {
+    expect put_channels([1_000_000, 1]).json_at("channels_khz") == "[1,1000000]"
+    expect listed_channels() == "[1,1000000]"
+
+    for (luf_khz, muf_khz, target_khz, channel) in cases {
+      expect upload(today, steady(luf_khz, muf_khz)).status() == 204
+      window = "{luf_khz}|{target_khz}|{muf_khz}"
+      on_page = channel.map(khz => "{khz} kHz") else "No eligible channel"
+      on_sheet = channel.map(khz => "{khz}") else "No eligible channel"
+      expect page_rows("/").map(row => row[1..].join("|")) == all_day("{on_page}|{window}")
+      expect sheet_rows(today)[1..].map(row => row[2..6].join("|"))
+        == all_day("{on_sheet}|{window}")
+    }
+  })
+}
+
+test "1,000 channels of the most digits are accepted" {
+  with_server(() => {
+    channels = List.filled_by(1000, i => 999_001 + i)
+    expect put_channels(channels).status() == 200
+    expect listed_channels() == json.encode(channels)
+  })
+}
+
 // ## The nightly rebuild
 
 // This goes around the routes, so that nothing but the nightly job can bring it into a plan.
