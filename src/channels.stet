@@ -13,7 +13,8 @@ pub fn add_routes(edit router: http.Router<Text>) {
   router.change("PUT /channels", replace_channels)
 }
 
-type Licensed = List<Channel> where it.size <= 1000, "can't have more than 1000 channels"
+// A channel that's listed twice counts once.
+type Licensed = List<Channel> where Set.of(it).size <= 1000, "can't have more than 1000 channels"
 
 data ChannelList is Json { channels_khz: Licensed }
 data ChannelRow is Row { khz: Channel }

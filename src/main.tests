@@ -434,6 +434,14 @@ test "1,000 channels of the most digits are accepted" {
   })
 }
 
+test "a channel that's listed twice counts once toward the 1,000" {
+  with_server(() => {
+    channels = List.filled_by(1000, i => 3000 + i)
+    expect put_channels(channels + [3000]).status() == 200
+    expect listed_channels() == json.encode(channels)
+  })
+}
+
 // ## The nightly rebuild
 
 // This goes around the routes, so that nothing but the nightly job can bring it into a plan.
