@@ -4,6 +4,7 @@ import error
 import json { Json }
 import keys { FakeKeys }
 import tasks
+import time
 import server/db { Schema }
 import server/scenarios {
   Reply, TestClient, anonymous, as_user, becomes_true, checkpoint, consistently, kill, move_clock,
@@ -439,6 +440,48 @@ test "a channel that's listed twice counts once toward the 1,000" {
     channels = List.filled_by(1000, i => 3000 + i)
     expect put_channels(channels + [3000]).status() == 200
     expect listed_channels() == json.encode(channels)
+  })
+}
+
+// ## Midnight
+
+// The server goes by the database's clock.
+fn move_clock_to(utc: Str) {
+  with db.Pool = db.new_pool(), db.Db = test_db.of_scene() {
+    now = db.snapshot(tx => database.now(edit tx))
+    move_clock((time.parse(utc) else panic("not a time")) - now)
+  }
+}
+
+test "a change of channels reaches a day's plan up to midnight UTC, and not after it" {
+  with_server(() => {
+    expect put_channels([7100]).status() == 200
+    for day in [today, tomorrow] { expect upload(day, steady(2000, 9000)).status() == 204 }
+
+    move_clock_to("{today}T23:59:59Z")
+    expect put_channels([3600]).status() == 200
+    for day in [today, tomorrow] { expect saved_channels(day) == all_day("3600") }
+    expect anonymous().get("/").body.contains("23:00 UTC hour: <strong>3600 kHz")
+    expect not anonymous().get("/plans/{today}").contains("has passed")
+    last_sheet = sheet_rows(today)
+
+    move_clock_to("{tomorrow}T00:00:00Z")
+    expect put_channels([5357]).status() == 200
+    expect saved_channels(tomorrow) == all_day("5357")
+    expect anonymous().get("/").body.contains("00:00 UTC hour: <strong>5357 kHz")
+    expect sheet_rows(today) == last_sheet
+    expect anonymous().get("/plans/{today}").contains("This day has passed")
+  })
+}
+
+test "the furthest day that can be forecast moves on at midnight UTC" {
+  with_server(() => {
+    move_clock_to("{today}T23:59:59Z")
+    expect upload("2028-03-02", steady(2000, 9000)).status() == 400
+
+    move_clock_to("{tomorrow}T00:00:00Z")
+    expect upload("2028-03-02", steady(2000, 9000)).status() == 204
+    expect upload("2028-03-03", steady(2000, 9000)).status() == 400
   })
 }
 
