@@ -30,6 +30,8 @@
 - A forecast may be for a past day, or for one up to 366 days ahead.
 - A change of channels rebuilds today's plan and every later one. A past day keeps the plan it had, and
   its page warns that the day has passed.
+- The page and the sheet give the time of the plan's build, to the second. Each build of a day shows a
+  later time than the one before, so after several builds in one second it runs a little ahead.
 - A day with no forecast has no plan. Its page says so, and both that and its sheet have status 404.
 - Today's page marks the current hour. Every page reloads itself once a minute.
 - If the next day has no forecast, the nightly rebuild logs a warning. If the server was off at its

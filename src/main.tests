@@ -485,6 +485,56 @@ test "the furthest day that can be forecast moves on at midnight UTC" {
   })
 }
 
+// ## The time of the build
+
+// The page and every row of the sheet have to give the same one.
+fn built(day: Str) -> Text {
+  rows = sheet_rows(day)
+  shown = rows[1][6]
+  expect rows[1..].map(row => row[6]) == all_day(shown)
+  expect anonymous().get("/plans/{day}").contains("Built {shown} UTC")
+  shown
+}
+
+test "an upload or a change of channels moves the time of each plan that it rebuilds" {
+  with_server(() => {
+    days = [yesterday, today, tomorrow]
+    move_clock_to("{today}T10:00:00Z")
+    for day in days { expect upload(day, steady(2000, 9000)).status() == 204 }
+    for day in days { expect built(day) == "{today} 10:00:00" }
+
+    move_clock_to("{today}T11:22:33Z")
+    expect upload(today, steady(2000, 5000)).status() == 204
+    expect built(today) == "{today} 11:22:33"
+    for day in [yesterday, tomorrow] { expect built(day) == "{today} 10:00:00" }
+
+    move_clock_to("{today}T13:14:15Z")
+    expect put_channels([3600]).status() == 200
+    for day in [today, tomorrow] { expect built(day) == "{today} 13:14:15" }
+    expect built(yesterday) == "{today} 10:00:00"
+
+    move_clock_to("{today}T14:00:00Z")
+    expect upload(today, []).status() == 400 and put_channels([0]).status() == 400
+    expect built(today) == "{today} 13:14:15"
+  })
+}
+
+test "a newer sheet has a later time, even within a second or if the clock is set back" {
+  with_server(() => {
+    move_clock_to("{today}T10:00:00Z")
+    expect upload(today, steady(2000, 9000)).status() == 204
+    expect built(today) == "{today} 10:00:00"
+    expect put_channels([3600, 7100]).status() == 200
+    expect built(today) == "{today} 10:00:01"
+    expect upload(today, steady(2000, 5000)).status() == 204
+    expect built(today) == "{today} 10:00:02"
+
+    move_clock_to("{today}T09:59:00Z")
+    expect put_channels([4000]).status() == 200
+    expect built(today) == "{today} 10:00:03"
+  })
+}
+
 // ## The nightly rebuild
 
 // This goes around the routes, so that nothing but the nightly job can bring it into a plan.

@@ -46,9 +46,11 @@ fn build(edit tx: Tx, day: Date, forecast: Forecast) {
   licensed = tx.all<Channel>("select khz from {access.channels()}")
   rows = day_plan.plan_hours(licensed, forecast).map(planned => HourRow { day, planned })
 
+  // A sheet shows whole seconds, so each build of a day needs a later second than the last.
   tx.execute("""
     insert into {access.plans()} (day, built_at) values ({day}, now())
-    on conflict (day) do update set built_at = excluded.built_at
+    on conflict (day) do update
+      set built_at = greatest(excluded.built_at, date_trunc('second', plan.built_at) + {1s})
     """)
   tx.execute("delete from {access.plan_hours()} where day = {day}")
   _ = tx.insert_all(access.plan_hours(), rows)
