@@ -23,27 +23,44 @@ pub fn find(edit tx: Tx, day: Date) -> Plan? {
 
 // Replaces any earlier forecast for the day.
 pub fn save_forecast(_: Station, edit tx: Tx, day: Date, forecast: Forecast) {
-  build(edit tx, day, forecast)
+  licensed = licensed_channels(edit tx)
+  build(edit tx, day, licensed, forecast)
 }
 
 // Call this when the channels change. A past day keeps the plan that it had.
 pub fn rebuild_from_today(edit tx: Tx) {
-  today = database.today(edit tx)
-  for day in tx.all<Date>("select day from {access.plans()} where day >= {today} order by day") {
-    rebuild(edit tx, day)
+  licensed = licensed_channels(edit tx)
+  for day in days_from_today(edit tx) {
+    forecast = saved_forecast(edit tx, day)
+    build(edit tx, day, licensed, forecast)
   }
 }
 
 // Plans a day again from its saved forecast, which it has to have.
 pub fn rebuild(edit tx: Tx, day: Date) {
+  licensed = licensed_channels(edit tx)
+  forecast = saved_forecast(edit tx, day)
+  build(edit tx, day, licensed, forecast)
+}
+
+fn licensed_channels(edit tx: Tx) -> List<Channel> {
+  tx.all<Channel>("select khz from {access.channels()}")
+}
+
+// These are the days that have a plan.
+fn days_from_today(edit tx: Tx) -> List<Date> {
+  today = database.today(edit tx)
+  tx.all<Date>("select day from {access.plans()} where day >= {today} order by day")
+}
+
+fn saved_forecast(edit tx: Tx, day: Date) -> Forecast {
   saved = tx.all<Prediction>("select * from {access.plan_hours()} where day = {day}")
-  build(edit tx, day, Forecast.of(saved) else panic("a plan is saved with all of its hours"))
+  Forecast.of(saved) else panic("a plan is saved with all of its hours")
 }
 
 data HourRow is Row { day: Date, planned: PlannedHour }
 
-fn build(edit tx: Tx, day: Date, forecast: Forecast) {
-  licensed = tx.all<Channel>("select khz from {access.channels()}")
+fn build(edit tx: Tx, day: Date, licensed: [Channel], forecast: Forecast) {
   rows = day_plan.plan_hours(licensed, forecast).map(planned => HourRow { day, planned })
 
   // A sheet shows whole seconds, so each build of a day needs a later second than the last.
