@@ -1,8 +1,11 @@
 // The tables. Frequencies are in whole kilohertz.
+import sql
 import time { Date }
 import server/db { Tx }
 import server/jobs_sql
 import server/row
+
+const plan_rules: Sql = embed "plan_rules.sql"
 
 pub type Migrations {}
 
@@ -29,6 +32,8 @@ pub Migrations is db.Schema {
         """,
     ),
     jobs_sql.create_calls_table,
+    // The builds before this step keep its rules too, so it's safe to go back to one.
+    db.step("plan_rules", plan_rules).ignorable(),
   ]
 }
 

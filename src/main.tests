@@ -3,6 +3,7 @@ import csv
 import error
 import json { Json }
 import keys { FakeKeys }
+import sql
 import tasks
 import time
 import server/db { Schema }
@@ -11,6 +12,8 @@ import server/scenarios {
   start, wait,
 }
 import server/test_db
+import ./choice
+import ./day_plan
 
 with scenarios
 
@@ -535,13 +538,160 @@ test "a newer sheet has a later time, even within a second or if the clock is se
   })
 }
 
+// ## The database's own rules
+
+// Runs the statements in one transaction, as a faulty route or another program might.
+fn commit(statements: [sql.Statement]) {
+  with db.Pool = db.new_pool(), db.Db = test_db.of_scene() {
+    db.transaction(tx => for statement in statements { tx.execute(statement) })
+  }
+}
+
+// Returns the name of the rule that stops the commit, if one does.
+fn rule_broken_by(statements: [sql.Statement]) -> Text? {
+  commit(statements) catch error.Error { status: 500, cause: :rejected, reason, .. } {
+    return copy reason.trim_prefix("it broke the rule ")
+  }
+
+  none
+}
+
+test "the database refuses a change of channels that leaves a plan for today or later stale" {
+  day = each(today, "2028-03-01")
+  with_server(() => {
+    expect put_channels([3600, 7700]).status() == 200
+    expect upload(day, steady(2000, 9000)).status() == 204  // The target is 7650.
+
+    stale: List<List<sql.Statement>> = [
+      ["delete from channel where khz = 7700"],
+      ["update channel set khz = 7701 where khz = 7700"],
+      ["insert into channel values (7699)"],  // nearer
+      ["insert into channel values (7600)"],  // as near, and lower
+      ["insert into channel values (4000)", "set constraints all immediate", "delete from channel"],
+    ]
+    for statements in stale { expect rule_broken_by(statements) == "plan_follows_channels" }
+    expect listed_channels() == "[3600,7700]"
+
+    // These leave the plan right.
+    commit(["insert into channel values (7701)"])
+    commit(["delete from channel where khz = 7700", "update plan_hour set channel_khz = 7701"])
+    expect saved_channels(day) == all_day("7701")
+  })
+}
+
+test "the database lets a plan go stale once midnight UTC has made it a past one" {
+  with_server(() => {
+    expect put_channels([7100]).status() == 200
+    expect upload(today, steady(2000, 9000)).status() == 204
+
+    move_clock_to("{today}T23:59:59Z")
+    expect rule_broken_by(["delete from channel"]) == "plan_follows_channels"
+    move_clock_to("{tomorrow}T00:00:00Z")
+    expect rule_broken_by(["delete from channel"]) is none
+  })
+}
+
+test "the database refuses a plan that has a wrong channel, or lacks an hour" {
+  with_server(() => {
+    expect put_channels([3600, 7100, 8200]).status() == 200
+    expect upload(today, steady(2000, 9000)).status() == 204
+
+    wrong: List<List<sql.Statement>> = [
+      ["update plan_hour set channel_khz = 7650 where hour = 5"],  // unlicensed
+      ["update plan_hour set channel_khz = 3600 where hour = 5"],
+      ["update plan_hour set channel_khz = null where hour = 5"],
+      ["update plan_hour set muf_khz = 9600 where hour = 5"],  // This forecast gives 8200.
+      [
+        "delete from plan_hour where hour = 5",
+        "insert into plan_hour values ('2027-03-01', 5, 2000, 9000, 3600)",
+      ],
+    ]
+    for statements in wrong { expect rule_broken_by(statements) == "plan_follows_channels" }
+
+    partial: List<List<sql.Statement>> = [
+      ["delete from plan_hour where hour = 23"],
+      ["delete from plan_hour"],
+      ["insert into plan values ('2027-03-02', now())"],
+      ["insert into plan values ('2027-03-02', now())", "update plan_hour set day = '2027-03-02'"],
+    ]
+    for statements in partial { expect rule_broken_by(statements) == "plan_has_every_hour" }
+    expect commit(["update plan_hour set hour = 6 where hour = 5"]) fails error.Error {
+      cause: :duplicate("plan_hour_pkey"),
+      ..,
+    }
+
+    expect commit(["update plan_hour set hour = 24 where hour = 5"]) fails error.Error {
+      cause: :constraint("plan_hour_hour_check"),
+      ..,
+    }
+
+    expect saved_channels(today) == all_day("7100")
+  })
+}
+
+// A rule that was too strict would refuse good uploads, and one too loose would let bad plans in.
+test "the database accepts just the channel that the proved code chooses, in every small case" {
+  pool: List<choice.Channel> = [3, 5, 6, 7, 9]
+  with_server(() => with db.Pool = db.new_pool(), db.Db = test_db.of_scene() {
+    for subset in 0..32 {
+      licensed = pool.filter(khz => (subset >> (pool.find(khz) else 0)) % 2 == 1)
+      accepted = db.transaction(tx => {
+        tx.execute("insert into channel select unnest({licensed}::int[])")
+
+        // There's a day for each window, whose hours try each channel in it, and none.
+        tx.execute(
+          "insert into plan select '2000-01-01'::date + n, now() from generate_series(0, 120) n"
+        )
+        tx.execute("""
+          insert into plan_hour
+          select '2000-01-01'::date + n, khz, n / 11, n % 11, nullif(khz, 0)
+          from generate_series(0, 120) n, generate_series(0, 10) khz
+          where khz = 0 or khz between n / 11 and n % 11
+          """)
+        rows = tx.all<day_plan.PlannedHour>(
+          "select * from plan_hour where (day, hour) not in (select * from stale_hour) order by day"
+        )
+        tx.rollback()
+        rows
+      })
+
+      expect accepted.size == 121
+      for at, row in accepted {
+        window = choice.Window { luf_khz: at / 11, muf_khz: at % 11 }
+        expect row.prediction.window() == window
+        expect row.channel_khz == choice.choose(licensed, window)
+      }
+    }
+  })
+}
+
+test "a database from before those rules gets them, and keeps its past plans" {
+  inserts: List<Sql> = [
+    "insert into channel values (3600)",
+    "insert into plan values ('2027-02-28', now()), ('2027-03-01', now())",
+    """
+      insert into plan_hour select day, hour, 2000, 9000, case day when '2027-02-28' then 7100 else 3600 end
+      from plan, generate_series(0, 23) hour
+      """,
+  ]
+  test_db.run(main, database.Migrations.steps[..4], settings: tokens, inserts: inserts, () => {
+    expect rule_broken_by(["delete from channel"]) == "plan_follows_channels"
+    expect put_channels([5357]).status() == 200
+    expect saved_channels(today) == all_day("5357")
+    expect saved_channels(yesterday) == all_day("7100")
+  })
+}
+
 // ## The nightly rebuild
 
-// This goes around the routes, so that nothing but the nightly job can bring it into a plan.
+// This goes around the routes and the database's rules, so that nothing but the nightly job can
+// bring it into a plan.
 fn license_in_database(khz: Int) {
-  with db.Pool = db.new_pool(), db.Db = test_db.of_scene() {
-    db.transaction(tx => tx.execute("insert into channel values ({khz})"))
-  }
+  commit([
+    "alter table channel disable trigger channels_changed",
+    "insert into channel values ({khz})",
+    "alter table channel enable trigger channels_changed",
+  ])
 }
 
 test "each night, the next day's plan is rebuilt, and no other" {
