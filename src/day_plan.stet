@@ -17,8 +17,44 @@ pub type Forecast = List<Prediction>
   where has_each_hour_once(it), "must have each hour from 0 to 23 exactly once"
 
 fn has_each_hour_once(predictions: [Prediction]) -> Bool {
+  // A forecast is accepted if no hour is missing or repeated, and only then.
+  claim result == every hour in 0..24 { count_at(predictions, hour) == 1 }
+
+  proof hours_add_up(predictions, 24)
+  prove count_before(predictions, 24) == predictions.size
   predictions.size == 24
     and every hour in 0..24 { predictions.any(prediction => prediction.hour == hour) }
+}
+
+spec fn count_at(predictions: [Prediction], hour: Int) -> Int {
+  predictions.count(prediction => prediction.hour == hour)
+}
+
+spec fn count_before(predictions: [Prediction], end: Int) -> Int {
+  predictions.count(prediction => prediction.hour < end)
+}
+
+// If no hour before `end` is missing, they have at least `end` predictions, and just that many if
+// none is repeated.
+proof fn hours_add_up(predictions: [Prediction], end: Int) {
+  require end >= 0
+  claim if every hour in 0..end { count_at(predictions, hour) >= 1 } {
+    count_before(predictions, end) >= end
+      and (count_before(predictions, end) == end)
+        == every hour in 0..end { count_at(predictions, hour) == 1 }
+  }
+
+  if end > 0 {
+    hours_add_up(predictions, end - 1)
+    next_hour_adds(predictions, end - 1)
+  }
+}
+
+proof fn next_hour_adds(predictions: [Prediction], hour: Int) {
+  claim count_before(predictions, hour + 1)
+    == count_before(predictions, hour) + count_at(predictions, hour)
+
+  if predictions.size > 0 { next_hour_adds(predictions[..predictions.size - 1], hour) }
 }
 
 // The channel is none if no licensed channel is eligible.
@@ -36,6 +72,11 @@ pub fn plan_hours(licensed: [Channel], forecast: Forecast) -> List<PlannedHour> 
     result[at].prediction == given
       and result[at].channel_khz
         == choice.choose(licensed, Window { luf_khz: given.luf_khz, muf_khz: given.muf_khz })
+  }
+
+  // The plan has exactly one line for each hour of the day.
+  claim every hour in 0..24 {
+    result.count(planned => planned.prediction.hour == hour) == 1
   }
 
   // No line of the plan names a channel that's unlicensed, or unusable in that line's hour.
