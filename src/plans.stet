@@ -23,12 +23,27 @@ pub fn find(edit tx: Tx, day: Date) -> Plan? {
 
 // Replaces any earlier forecast for the day.
 pub fn save_forecast(_: Station, edit tx: Tx, day: Date, forecast: Forecast) {
+  // The day is planned from this forecast, and from the channels that are saved.
+  claim before build(_, built, used, hours) {
+    built == day and hours == forecast and last licensed_channels returned saved and used == saved
+  }
+
+  claim if succeeds { build returned _ }
+
   licensed = licensed_channels(edit tx)
   build(edit tx, day, licensed, forecast)
 }
 
 // Call this when the channels change. A past day keeps the plan that it had.
 pub fn rebuild_from_today(edit tx: Tx) {
+  claim before build(_, day, licensed, forecast) { is_as_saved(day, licensed, forecast) }
+
+  // It builds the days that it finds, and no others.
+  claim before build(_, day, _, _) { last days_from_today returned days and days.has(day) }
+  claim if succeeds {
+    last days_from_today returned days and every each in days { build(day: each) returned _ }
+  }
+
   licensed = licensed_channels(edit tx)
   for day in days_from_today(edit tx) {
     forecast = saved_forecast(edit tx, day)
@@ -38,9 +53,18 @@ pub fn rebuild_from_today(edit tx: Tx) {
 
 // Plans a day again from its saved forecast, which it has to have.
 pub fn rebuild(edit tx: Tx, day: Date) {
+  claim before build(_, built, used, hours) { built == day and is_as_saved(day, used, hours) }
+  claim if succeeds { build returned _ }
+
   licensed = licensed_channels(edit tx)
   forecast = saved_forecast(edit tx, day)
   build(edit tx, day, licensed, forecast)
+}
+
+// These are what the latest reads returned for the channels, and for that day's forecast.
+spec fn is_as_saved(day: Date, licensed: [Channel], forecast: [Prediction]) -> Bool {
+  (last licensed_channels returned channels and licensed == channels)
+    and (last saved_forecast(_, read_day) returned saved and read_day == day and forecast == saved)
 }
 
 fn licensed_channels(edit tx: Tx) -> List<Channel> {
@@ -61,6 +85,21 @@ fn saved_forecast(edit tx: Tx, day: Date) -> Forecast {
 data HourRow is Row { day: Date, planned: PlannedHour }
 
 fn build(edit tx: Tx, day: Date, licensed: [Channel], forecast: Forecast) {
+  // The rows that it saves are that day's, and are the plan that those channels and forecast give.
+  claim before Tx.insert_all<access.PlanHours, sql.Everyone, HourRow>(_, _, saved, _) {
+    saved.map(row => row.planned) == day_plan.plan_hours(licensed, forecast)
+      and every row in saved { row.day == day }
+  }
+
+  // No hour is left out or saved twice.
+  claim before Tx.insert_all<access.PlanHours, sql.Everyone, HourRow>(_, _, saved, _) {
+    every hour in 0..24 { saved.count(row => row.planned.prediction.hour == hour) == 1 }
+  }
+
+  claim if succeeds {
+    Tx.insert_all<access.PlanHours, sql.Everyone, HourRow> returned _
+  }
+
   rows = day_plan.plan_hours(licensed, forecast).map(planned => HourRow { day, planned })
 
   // A sheet shows whole seconds, so each build of a day needs a later second than the last.
