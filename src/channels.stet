@@ -24,9 +24,20 @@ fn list_channels(edit tx: Tx) -> ChannelList {
 }
 
 fn replace_channels(coordinator: Coordinator, edit tx: Tx, new: ChannelList) -> ChannelList {
-  channels = access.channels_to_change(coordinator)
-  tx.execute("delete from {channels}")
-  _ = tx.insert_all(channels, Set.of(new.channels_khz).map(khz => ChannelRow { khz }))
+  // The plans are rebuilt once the channels have been written, and a failure isn't hidden.
+  claim if succeeds {
+    after write_channels returned _ { plans.rebuild_from_today returned _ }
+  }
+
+  claim if succeeds { write_channels(licensed: new.channels_khz) returned _ }
+
+  write_channels(coordinator, edit tx, new.channels_khz)
   plans.rebuild_from_today(edit tx)
   list_channels(edit tx)
+}
+
+fn write_channels(coordinator: Coordinator, edit tx: Tx, licensed: [Channel]) {
+  channels = access.channels_to_change(coordinator)
+  tx.execute("delete from {channels}")
+  _ = tx.insert_all(channels, Set.of(licensed).map(khz => ChannelRow { khz }))
 }

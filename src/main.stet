@@ -13,7 +13,15 @@ import ./database
 import ./forecasts
 import ./nightly
 import ./pages
+import ./plans
 import ./sheet
+
+// The claims of these functions keep the plans in step with the channels, and no route or job can
+// go around them.
+claim never uses Db.write except [channels.write_channels, plans.build]
+claim never uses access.channels_to_change except [channels.write_channels]
+claim never uses channels.write_channels except [channels.replace_channels]
+claim never uses plans.build except [plans.save_forecast, plans.rebuild_from_today, plans.rebuild]
 
 fn add_routes(edit router: http.Router<Text>, rebuild_hour: Hour) {
   // Every write is a PUT that replaces a whole value, so it's safe to repeat without a key.
