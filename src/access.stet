@@ -34,6 +34,8 @@ pub check Coordinator {}
 pub Coordinator is verbs.Caller<Text> {
   checks = ["coordinator"]
   fn admit(take by: SignedIn<Text>, _given: (), edit _tx: NoDatabase) -> Coordinator {
+    claim succeeds == (by.id == "coordinator")
+
     if by.id != "coordinator" { fail error.forbidden("only the coordinator may do this") }
     Coordinator {}
   }
@@ -44,6 +46,8 @@ pub check Station {}
 pub Station is verbs.Caller<Text> {
   checks = ["station"]
   fn admit(take by: SignedIn<Text>, _given: (), edit _tx: NoDatabase) -> Station {
+    claim succeeds == (by.id == "station")
+
     if by.id != "station" {
       fail error.forbidden("only the forecasting station may do this")
     }

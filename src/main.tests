@@ -538,6 +538,71 @@ test "a newer sheet has a later time, even within a second or if the clock is se
   })
 }
 
+// ## Access to every route
+
+// Calls each route, including any that's added later, with each kind of body.
+fn call_every_route(client: TestClient) -> List<Reply> {
+  var replies = List<Reply>()
+  for (method, pattern) in scenarios.served_routes() {
+    bodies: List<Text> = if method == "GET" {
+      [""]
+    } else {
+      [channels_body([4000]), forecast_body(steady(0, 5000)), ""]
+    }
+
+    for path in scenarios.fill_in_path(pattern, [copy today, copy tomorrow, "4000"]) {
+      for body in bodies { replies.push(client.call(method, path, body)) }
+    }
+  }
+
+  replies
+}
+
+fn saved_forecasts() -> List<List<Text?>> {
+  test_db.rows("select day, hour, luf_khz, muf_khz from plan_hour order by day, hour")
+}
+
+test "by no route does a stranger change anything, or either writer change the other's data" {
+  with_server(() => {
+    upload_varied_day(today)
+    (channels, forecasts, sheet) = (listed_channels(), saved_forecasts(), sheet_rows(today))
+
+    // The last two have a real token that's cut short, or that has more after it.
+    for stranger in [
+      anonymous(),
+      with_token("stranger"),
+      with_token("statio"),
+      with_token("coordinators"),
+    ] {
+      _ = call_every_route(stranger)
+      expect (listed_channels(), saved_forecasts(), sheet_rows(today))
+        == (channels, forecasts, sheet)
+    }
+
+    _ = call_every_route(coordinator())
+    expect listed_channels() == "[4000]" and saved_forecasts() == forecasts
+
+    expect put_channels([3600]).status() == 200
+    _ = call_every_route(station())
+    expect listed_channels() == "[3600]" and saved_forecasts() != forecasts
+  })
+}
+
+test "no reply, log line or statement has a token in it" {
+  with_server(() => {
+    upload_varied_day(today)
+    kill()
+    since = checkpoint()
+    start([])
+
+    for client in [anonymous(), with_token("stranger"), coordinator(), station()] {
+      expect call_every_route(client).all(reply => not reply.contains("test-token"))
+    }
+
+    expect since.places_reached("test-token").is_empty()
+  })
+}
+
 // ## The database's own rules
 
 // Runs the statements in one transaction, as a faulty route or another program might.
