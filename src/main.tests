@@ -803,3 +803,106 @@ test "at REBUILD_HOUR, a next day with no forecast is logged, and gets no plan" 
     expect anonymous().get("/plans/{tomorrow}").status() == 404
   })
 }
+
+// ## Against a plain model
+
+// These are close together, so that ties and the ends of a window are common.
+type SmallKhz = Int where 1 <= it <= 20
+type FewChannels = List<SmallKhz> where it.size <= 6
+type DayNumber = Int where 0 <= it <= 2  // Yesterday, today or tomorrow, as the scene begins.
+type Action = license(FewChannels) | forecast(DayNumber, SmallKhz, SmallKhz) | skip_8_hours | crash
+type Actions = List<Action> where it.size <= 10
+
+// Written from SPEC.md alone. Each line has the hour, the channel, the LUF, the target and the MUF.
+fn model_plan(licensed: [SmallKhz], hours: [SentHour]) -> List<Text> {
+  hours.map(sent => {
+    target = sent.muf_khz * 85 / 100
+    var best: Int? = none
+    for khz in sent.luf_khz..=sent.muf_khz {
+      is_nearer = best.map(lower => (khz - target).abs() < (lower - target).abs()) else true
+      if licensed.any(channel => channel == khz) and is_nearer { best = khz }
+    }
+
+    channel = best.map(khz => "{khz}") else "No eligible channel"
+    "{sent.hour.zero_pad(2)}:00|{channel}|{sent.luf_khz}|{target}|{sent.muf_khz}"
+  })
+}
+
+fn sheet_lines(day: Str) -> List<Text> { sheet_rows(day)[1..].map(row => row[1..6].join("|")) }
+
+test "each page and sheet agrees with a plain model, as the days go by" (actions: Actions) {
+  set_time_limit(2m)
+  days = [yesterday, today, tomorrow]
+  with_server(() => {
+    var licensed = List<SmallKhz>(), hours_since_yesterday = 24 + 9
+    var forecasts = Map<Int, List<SentHour>>(), planned = Map<Int, List<Text>>()
+    for action in actions {
+      match action {
+        :license(channels) => {
+          expect put_channels(channels.map(khz => Int(khz))).status() == 200
+          licensed = channels
+          for number, hours in forecasts {
+            if number >= hours_since_yesterday / 24 {
+              planned[number] = model_plan(licensed, hours)
+            }
+          }
+        }
+        :forecast(number, luf, muf) => {
+          hours = List.filled_by(24, hour => SentHour {
+            hour,
+            luf_khz: (luf + hour) % 8,
+            muf_khz: (muf + hour) % 24,
+          })
+
+          expect upload(days[number], hours.reversed()).status() == 204
+          planned[number] = model_plan(licensed, hours)
+          forecasts[number] = hours
+        }
+        :skip_8_hours => {
+          move_clock(8h)
+          hours_since_yesterday += 8
+        }
+        :crash => {
+          kill()
+          start([])
+        }
+      }
+
+      for number, day in days {
+        if planned.get(number) is some(lines) {
+          expect sheet_lines(day) == lines
+          expect page_rows("/plans/{day}").map(row => row.join("|").replace(" kHz", "")) == lines
+        } else {
+          expect anonymous().get("/plans/{day}").status() == 404
+        }
+      }
+    }
+  })
+}
+
+test "a reader gets one whole plan while the channels change twice and a forecast arrives" {
+  set_time_limit(2m)
+  lists: List<List<SmallKhz>> = [[7, 15], [8, 16], [9, 17]]
+  forecasts = [steady(2, 10), steady(2, 20)]
+  with_server(() => {
+    expect put_channels([7, 15]).status() == 200
+    expect upload(today, forecasts[0]).status() == 204
+
+    replies = simulate(only: [], () => tasks.map_index(4, caller => match caller {
+      0 => put_channels([8, 16])
+      1 => put_channels([9, 17])
+      2 => upload(today, forecasts[1])
+      else => anonymous().get("/plans/{today}/sheet.csv")
+    }))
+
+    expect replies.map(reply => reply.status()) == [200, 200, 204, 200]
+    seen = csv.rows(replies[3].body, ',')[1..].map(row => row[1..6].join("|"))
+    expect lists.any(list => forecasts.any(hours => seen == model_plan(list, hours)))
+
+    // One list wins whole, and the plan follows it and the new forecast.
+    listed = listed_channels()
+    expect listed == "[8,16]" or listed == "[9,17]"
+    expect sheet_lines(today)
+      == model_plan(lists[if listed == "[8,16]" { 1 } else { 2 }], forecasts[1])
+  })
+}
