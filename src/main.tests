@@ -364,6 +364,9 @@ test "a day that isn't in the calendar has no page" {
     for day in ["0000-01-01", "2027-02-29", "soon"] {
       expect anonymous().get("/plans/{day}").status() == 404
     }
+
+    expect not anonymous().get("/plans/0001-01-01").contains("Previous day")
+    expect not anonymous().get("/plans/9999-12-31").contains("Next day")
   })
 }
 

@@ -62,7 +62,7 @@ fn layout(day: Date, content: Html) -> Html {
 
 // There's no day beyond either end of the calendar.
 fn day_link(target: Date?, label: Str) -> Html {
-  day = target else return ""
+  day = Day.of(target else return "") else return ""
   "<a href='/plans/{day}'>{label}</a>"
 }
 
