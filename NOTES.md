@@ -27,7 +27,8 @@
   1,000 channels, or none. One that's listed twice counts once.
 - A forecast whose LUF is above its MUF is a blackout and not a mistake. That hour has no channel.
 - A forecast that lacks an hour or repeats one is refused whole, and the earlier one stays.
-- A forecast may be for a past day, or for one up to 366 days ahead.
+- A forecast may be for a past day, or for one up to 366 days ahead. Either is planned with the
+  channels that are licensed when it's uploaded.
 - A change of channels rebuilds today's plan and every later one. A past day keeps the plan it had, and
   its page warns that the day has passed.
 - The page and the sheet give the time of the plan's build, to the second. Each build of a day shows a

@@ -47,18 +47,46 @@ Once it prints `ready`, enter the channels, upload a forecast for today, and rea
 It speaks plain HTTP, so put it behind a proxy with TLS before the tokens cross a network.
 
 ## What's proved, and what's tested
-**Proved,** for any list of channels and any forecast that the planning code is given:
+**Proved of planning,** for any list of channels and any forecast that the code is given:
 - The target is 85 percent of the MUF, rounded down.
 - A chosen channel is on the list, and is never below its hour's LUF or above its MUF.
 - No eligible channel is nearer the target, and a tie goes to the lower frequency.
 - An hour has no channel only if none is eligible.
-- Each hour of the forecast is planned by its own prediction.
+- The check on a forecast's hours passes if it has each of the 24 once, and only then.
+- A plan has each of the 24 hours once, and each is planned by its own prediction.
 
-**Checked at run time:** each upload has every hour once, with its numbers in range, and the database
-refuses to save a channel outside its hour's LUF and MUF.
+**Proved of saving,** for every route and job, including any that's added later:
+- The app writes its tables in just two places: where it replaces the channels, and where it saves a
+  day's plan.
+- A change of channels only succeeds if it goes on to rebuild every plan that it finds for today and
+  later, each from the channels that it then reads and that day's saved forecast.
+- The rows that are sent to be saved for a day are its plan, with each of the 24 hours once.
+
+These proofs stop at the database. They know which calls are made, in what order and with what
+values, but not what a SQL statement finds or changes. The checks below cover that.
+
+**Proved of access:** the check for a coordinator admits the caller who signed in as the coordinator
+and nobody else, and likewise for the station. Telling who a token belongs to is only tested.
+
+**Checked at run time.** A request's numbers and hours are checked as it's read. Postgres refuses to
+commit any of these, whether it comes from the server or from another program:
+- A channel outside its hour's LUF and MUF.
+- A plan that lacks an hour, or has one twice.
+- A write to a plan that leaves it different from what the saved channels and its forecast give.
+- A change of channels that leaves today's plan, or a later one, different from what they give.
+
+Another program can get past the last three by `truncate`, by turning triggers off, or by racing
+with a write in a transaction that isn't serializable.
 
 **Only tested:**
-- Saved plans follow the latest channels and forecast, even when writes race or the server crashes.
-- The page and the sheet show the saved plan.
+- What's saved is the list or the forecast that was sent, and valid requests are accepted, up to the
+  ends of each range.
+- That holds when writes race or the server crashes, and a reader gets one whole plan.
+- A change of channels leaves past plans alone, and a day becomes past at midnight UTC.
+- The page and the sheet show the saved plan. Today's page marks the current hour, and each page
+  asks the browser to reload it once a minute. The tests read the HTML, and don't run a browser.
+- Each build of a day shows a later time than the last.
 - The nightly rebuild.
-- Only the coordinator and the station can write, and each only its own data.
+- Only the coordinator and the station can write, and each only its own data. No reply or log line
+  has a token in it.
+- Postgres's checks refuse bad plans, and agree with the proved choice of channel.
