@@ -9,7 +9,7 @@ import time
 import server/db { Schema }
 import server/scenarios {
   Reply, TestClient, anonymous, as_user, becomes_true, checkpoint, consistently, kill, move_clock,
-  start, wait,
+  set_peer, start, wait,
 }
 import server/test_db
 import ./choice
@@ -346,6 +346,21 @@ test "every page reloads itself once a minute, even one that has no plan yet" {
       expect reply.body.count(`<meta http-equiv="refresh" content="60">`) == 1
       expect reply.header("cache-control").contains("no-store")
     }
+  })
+}
+
+test "a page that reloads while the database is down says so, and goes on reloading" {
+  with_server(() => {
+    upload_varied_day(today)
+    set_peer("sql", :down)
+    reply = anonymous().get("/")
+    expect reply.status() == 503
+    expect reply.body.contains(`<meta http-equiv="refresh" content="60">`)
+    expect reply.contains("The plan can't be shown just now")
+
+    set_peer("sql", :ok)
+    wait(1m)
+    expect anonymous().get("/").body.contains("09:00 UTC hour: <strong>7100 kHz")
   })
 }
 
