@@ -364,6 +364,34 @@ test "a page that reloads while the database is down says so, and goes on reload
   })
 }
 
+fn reply_type(reply: Reply) -> Text { copy reply.header("content-type").cut(';').0 }
+
+// This finds the pages among the routes, so it covers any that's added later.
+test "however the database fails, a page is still a page that reloads, and other errors are JSON" {
+  fault: scenarios.PeerResponse = each(:down, :drop, :stall)
+  with_server(() => {
+    upload_varied_day(today)
+    paths = scenarios.served_routes()
+      .filter(((method, pattern)) => method == "GET" and pattern != "/healthz")
+      .flat_map(((_, pattern)) => scenarios.fill_in_path(pattern, [copy today, copy tomorrow]))
+    page_paths = paths.filter(path => reply_type(anonymous().get(path)) == "text/html")
+    expect page_paths.has("/") and page_paths.has("/plans/{tomorrow}")
+
+    set_peer("sql", fault)
+    for path in paths {
+      reply = anonymous().get(path)
+      expect reply.status() >= 500
+      if page_paths.has(path) {
+        expect reply_type(reply) == "text/html"
+        expect reply.body.count(`<meta http-equiv="refresh" content="60">`) == 1
+        expect reply.header("cache-control").contains("no-store")
+      } else {
+        expect reply_type(reply) == "application/json"
+      }
+    }
+  })
+}
+
 test "a day with no forecast says so, and doesn't borrow another day's plan" {
   with_server(() => {
     upload_varied_day("2027-02-28")
