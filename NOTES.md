@@ -34,6 +34,7 @@
 - The page and the sheet give the time of the plan's build, to the second. Each build of a day shows a
   later time than the one before, so after several builds in one second it runs a little ahead.
 - A day with no forecast has no plan. Its page says so, and both that and its sheet have status 404.
-- Today's page marks the current hour. Every page reloads itself once a minute.
+- Today's page marks the current hour. Every page reloads itself once a minute. If the plan can't
+  be read, as when the database is down, the page says so and goes on reloading.
 - If the next day has no forecast, the nightly rebuild logs a warning. If the server was off at its
   hour, it runs once at the next start, for the day after that start.

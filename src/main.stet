@@ -58,7 +58,7 @@ fn main() {
         port,
         http_config,
         request => access.sign_in(request, tokens),
-        http.json_errors,
+        pages.show_error,
         router => add_routes(edit router, rebuild_hour),
       )
     }

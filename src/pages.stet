@@ -1,4 +1,5 @@
 // The web pages on which members read a day's plan.
+import error
 import markup
 import time { Date }
 import server/db { Tx }
@@ -22,42 +23,66 @@ fn show_today(_: Anyone, edit tx: Tx) -> http.Response {
 fn show_day(_: Anyone, edit tx: Tx, day: Day) -> http.Response { respond(edit tx, day) }
 
 fn respond(edit tx: Tx, day: Date) -> http.Response {
-  response = match plans.find(edit tx, day) {
-    some(plan) => page.html(200, layout(day, plan_section(plan, database.now(edit tx))))
-    none => page.html(
+  match plans.find(edit tx, day) {
+    some(plan) => day_page(200, day, plan_section(plan, database.now(edit tx)))
+    none => day_page(
       404,
-      layout(
-        day,
-        "<p class='notice'>There is no plan, because no forecast has been uploaded for this day.</p>",
-      ),
+      day,
+      "<p class='notice'>There is no plan, because no forecast has been uploaded for this day.</p>",
     )
   }
+}
 
-  // A plan can change at any time, so a browser mustn't show a copy that it has kept.
-  response.header("cache-control", "no-store")
+// Makes the reply to any request that fails. If the server is at fault for a page, the reply is a
+// page too, so that the browser goes on reloading until the plan is back.
+pub fn show_error(request: http.Request, failure: error.Error) -> http.Response {
+  is_page = request.route() is "/" | "/plans/:day"
+  if not is_page or failure.status < 500 { return http.json_errors(request, failure) }
+
+  reloading_page(
+    failure.status,
+    "Channel plan",
+    """
+      <h1>Channel plan</h1>
+      <p class="notice">The plan can't be shown just now. This page tries again once a minute.</p>
+      """,
+  )
+}
+
+fn day_page(status: u16, day: Date, content: Html) -> http.Response {
+  reloading_page(
+    status,
+    "Channel plan for {day}",
+    """
+      <nav>
+        {day_link(day.plus_days(-1), "Previous day")}
+        <a href="/">Today</a>
+        {day_link(day.plus_days(1), "Next day")}
+      </nav>
+      <h1>Channel plan for {day} (UTC)</h1>
+      {content}
+      """,
+  )
 }
 
 const style: Html = embed "style.html"
 
 // The page reloads itself, since a member may leave it open for hours.
-fn layout(day: Date, content: Html) -> Html {
-  """
+fn reloading_page(status: u16, title: Str, body: Html) -> http.Response {
+  document: Html = """
     <!doctype html>
     <html lang="en">
     <meta charset="utf-8">
     <meta name="viewport" content="width=device-width, initial-scale=1">
     <meta http-equiv="refresh" content="60">
-    <title>Channel plan for {day}</title>
+    <title>{title}</title>
     {style}
-    <nav>
-      {day_link(day.plus_days(-1), "Previous day")}
-      <a href="/">Today</a>
-      {day_link(day.plus_days(1), "Next day")}
-    </nav>
-    <h1>Channel plan for {day} (UTC)</h1>
-    {content}
+    {body}
     </html>
     """
+
+  // A plan can change at any time, so a browser mustn't show a copy that it has kept.
+  page.html(status, document).header("cache-control", "no-store")
 }
 
 // There's no day beyond either end of the calendar.
