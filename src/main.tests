@@ -740,6 +740,15 @@ test "the database refuses a plan that has a wrong channel, or lacks an hour" {
   })
 }
 
+test "the database refuses to move a plan to another day without its hours" {
+  with_server(() => {
+    upload_varied_day(today)
+    expect rule_broken_by(["delete from plan_hour", "update plan set day = '2027-03-02'"])
+      == "plan_has_every_hour"
+    expect put_channels([3600]).status() == 200
+  })
+}
+
 // A rule that was too strict would refuse good uploads, and one too loose would let bad plans in.
 test "the database accepts just the channel that the proved code chooses, in every small case" {
   pool: List<choice.Channel> = [3, 5, 6, 7, 9]
