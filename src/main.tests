@@ -14,6 +14,7 @@ import server/scenarios {
 import server/test_db
 import ./choice
 import ./day_plan
+import ./plans
 
 with scenarios
 
@@ -746,6 +747,61 @@ test "the database refuses to move a plan to another day without its hours" {
     expect rule_broken_by(["delete from plan_hour", "update plan set day = '2027-03-02'"])
       == "plan_has_every_hour"
     expect put_channels([3600]).status() == 200
+  })
+}
+
+// There's an insert, an update and a delete for each table, and a way to check the rules early.
+fn stray_writes() -> List<sql.Statement> {
+  [
+    "insert into channel values (7600)",
+    "update channel set khz = 7200 where khz = 7100",
+    "delete from channel where khz = 7100",
+    "insert into plan values ('2027-03-02', now())",
+    "update plan set day = day + 1",
+    "delete from plan",
+    "insert into plan_hour select max(day), generate_series(0, 23), 2000, 9000, 7100 from plan",
+    "update plan_hour set day = day + 1",
+    "update plan_hour set channel_khz = 7600",
+    "delete from plan_hour",
+    "set constraints all immediate",
+  ]
+}
+
+// Returns the channels and the plans that the writes would commit, or none if they're refused.
+fn outcome_of(writes: [sql.Statement]) -> (List<choice.Channel>, List<plans.Plan>)? {
+  db.transaction(tx => {
+    for write in writes { tx.execute(write) }
+    tx.execute("set constraints all immediate")
+    licensed = tx.all<choice.Channel>("select khz from channel")
+    saved = tx.all<time.Date>("select day from plan").filter_map(day => plans.find(edit tx, day))
+    tx.rollback()
+    some((licensed, saved))
+  }) catch error.Error { cause: :rejected | :duplicate(_) | :foreign_key(_), .. } {
+    none
+  }
+}
+
+test "whichever three writes another program makes, the plans that it can commit are whole and right" {
+  set_time_limit(2m)
+  writes = stray_writes()
+  with_server(() => with db.Pool = db.new_pool(), db.Db = test_db.of_scene() {
+    expect put_channels([3600, 7100]).status() == 200
+    expect upload(today, steady(2000, 9000)).status() == 204
+    expect outcome_of([]) is not none
+
+    for first in writes {
+      for second in writes {
+        for third in writes {
+          (licensed, saved) = outcome_of([first, second, third]) else continue
+          for plan in saved {
+            expect plan.hours.size == 24
+            expect plan.hours.all(
+              planned => planned.channel_khz == choice.choose(licensed, planned.prediction.window())
+            )
+          }
+        }
+      }
+    }
   })
 }
 
