@@ -34,6 +34,14 @@ pub Migrations is db.Schema {
     jobs_sql.create_calls_table,
     // The builds before this step keep its rules too, so it's safe to go back to one.
     db.step("plan_rules", plan_rules).ignorable(),
+    // Moving a plan to another day writes it too. No build of the server does that.
+    db.step(
+      "check_moved_plan",
+      """
+        create constraint trigger plan_moved after update of day on plan
+          initially deferred for each row execute function check_written_plan()
+        """,
+    ).ignorable(),
   ]
 }
 

@@ -776,7 +776,10 @@ fn outcome_of(writes: [sql.Statement]) -> (List<choice.Channel>, List<plans.Plan
     saved = tx.all<time.Date>("select day from plan").filter_map(day => plans.find(edit tx, day))
     tx.rollback()
     some((licensed, saved))
-  }) catch error.Error { cause: :rejected | :duplicate(_) | :foreign_key(_), .. } {
+  }) catch error.Error {
+    cause: :rejected | :duplicate(_) | :foreign_key(_) | :constraint("day"),
+    ..,
+  } {
     none
   }
 }
