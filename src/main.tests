@@ -219,6 +219,33 @@ test "a channel that's withdrawn during two uploads is in neither plan" {
   })
 }
 
+// Saves a plan for every day that can be forecast, which is quicker than uploading them.
+fn plan_a_year_on_7100() {
+  expect put_channels([3600, 7100]).status() == 200
+  commit([
+    "insert into plan select '2027-03-01'::date + n, now() from generate_series(0, 366) n",
+    "insert into plan_hour select day, hour, 2000, 9000, 7100 from plan, generate_series(0, 23) hour order by day",
+  ])
+}
+
+test "a channel is withdrawn from a year of plans in a distant database, while the station uploads" {
+  set_time_limit(2m)
+  with_server(() => {
+    plan_a_year_on_7100()
+    set_peer("sql", :slow(10ms))
+    _ = tasks.map_index(2, caller => if caller == 0 {
+      expect put_channels([3600]).status() == 200
+    } else {
+      for date in 10..=30 {
+        expect upload("2028-01-{date}", steady(2000, 9500)).status() == 204
+        wait(1s)
+      }
+    })
+
+    expect test_db.rows("select distinct channel_khz from plan_hour") == [[some("3600")]]
+  })
+}
+
 // Each pair of a saved list and a saved MUF has its own channel, so a stale or torn plan shows.
 test "whatever fails, the plan agrees with the channels and the forecast that were saved" {
   set_time_limit(5m)
