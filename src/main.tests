@@ -614,9 +614,9 @@ test "a newer sheet has a later time, even within a second or if the clock is se
 
 // ## Access to every route
 
-// Calls each route, including any that's added later, with each kind of body.
-fn call_every_route(client: TestClient) -> List<Reply> {
-  var replies = List<Reply>()
+// Returns a method, a path and each kind of body for each route, including any that's added later.
+fn every_request() -> List<(Text, Text, Text)> {
+  var requests = List<(Text, Text, Text)>()
   for (method, pattern) in scenarios.served_routes() {
     bodies: List<Text> = if method == "GET" {
       [""]
@@ -625,11 +625,15 @@ fn call_every_route(client: TestClient) -> List<Reply> {
     }
 
     for path in scenarios.fill_in_path(pattern, [copy today, copy tomorrow, "4000"]) {
-      for body in bodies { replies.push(client.call(method, path, body)) }
+      for body in bodies { requests.push((method, path, body)) }
     }
   }
 
-  replies
+  requests
+}
+
+fn call_every_route(client: TestClient) -> List<Reply> {
+  every_request().map(((method, path, body)) => client.call(method, path, body))
 }
 
 fn saved_forecasts() -> List<List<Text?>> {
@@ -674,6 +678,27 @@ test "no reply, log line or statement has a token in it" {
     }
 
     expect since.places_reached("test-token").is_empty()
+  })
+}
+
+// ## Trips to the database
+
+// A write that keeps conflicting only gets to run alone if it takes under 2 s, which is 40 of these
+// trips. So no route may make a trip for each plan.
+test "with a year of plans in a database that's 50 ms away, every route answers within 2 s" {
+  set_time_limit(2m)
+  with_server(() => {
+    plan_a_year_on_7100()
+    set_peer("sql", :slow(50ms))
+    for client in [coordinator(), station()] {
+      for (method, path, body) in every_request() {
+        began = Clock.monotonic()
+        expect client.call(method, path, body).status() < 500
+        expect Clock.monotonic() - began < 2s
+      }
+    }
+
+    expect listed_channels() == "[4000]"
   })
 }
 
