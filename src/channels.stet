@@ -10,7 +10,9 @@ import ./plans
 
 pub fn add_routes(edit router: http.Router<Text>) {
   router.query("GET /channels", (_: Anyone, edit tx: Tx) => list_channels(edit tx))
-  router.change("PUT /channels", replace_channels)
+
+  // Planning a year from 1,000 channels takes about 70 ms, too near the usual limit of 250 ms.
+  router.with(http.Options { cpu: 1s }, group => group.change("PUT /channels", replace_channels))
 }
 
 // A channel that's listed twice counts once.

@@ -21,93 +21,128 @@ pub fn find(edit tx: Tx, day: Date) -> Plan? {
   Plan { day, built_at, hours }
 }
 
+data DayForecast { day: Date, forecast: Forecast }
+
 // Replaces any earlier forecast for the day.
 pub fn save_forecast(_: Station, edit tx: Tx, day: Date, forecast: Forecast) {
   // The day is planned from this forecast, and from the channels that are saved.
-  claim before build(_, built, used, hours) {
-    built == day and hours == forecast and last licensed_channels returned saved and used == saved
+  claim before build(_, used, days) {
+    days == [DayForecast { day, forecast }]
+      and last licensed_channels returned saved
+      and used == saved
   }
 
   claim if succeeds { build returned _ }
 
   licensed = licensed_channels(edit tx)
-  build(edit tx, day, licensed, forecast)
+  build(edit tx, licensed, [DayForecast { day, forecast }])
 }
 
 // Call this when the channels change. A past day keeps the plan that it had.
 pub fn rebuild_from_today(edit tx: Tx) {
-  claim before build(_, day, licensed, forecast) { is_as_saved(day, licensed, forecast) }
-
-  // It builds the days that it finds, and no others.
-  claim before build(_, day, _, _) { last days_from_today returned days and days.has(day) }
-  claim if succeeds {
-    last days_from_today returned days and every each in days { build(day: each) returned _ }
+  // It builds the days that it finds, and no others, from what's saved.
+  claim before build(_, used, days) {
+    (last licensed_channels returned saved and used == saved)
+      and (last forecasts_from_today returned found and days == found)
   }
+
+  claim if succeeds { build returned _ }
 
   licensed = licensed_channels(edit tx)
-  for day in days_from_today(edit tx) {
-    forecast = saved_forecast(edit tx, day)
-    build(edit tx, day, licensed, forecast)
-  }
+  days = forecasts_from_today(edit tx)
+  build(edit tx, licensed, days)
 }
 
 // Plans a day again from its saved forecast, which it has to have.
 pub fn rebuild(edit tx: Tx, day: Date) {
-  claim before build(_, built, used, hours) { built == day and is_as_saved(day, used, hours) }
+  claim before build(_, used, days) {
+    (last licensed_channels returned saved and used == saved)
+      and (last saved_forecast(_, read_day) returned forecast
+        and read_day == day
+        and days == [DayForecast { day, forecast }])
+  }
+
   claim if succeeds { build returned _ }
 
   licensed = licensed_channels(edit tx)
   forecast = saved_forecast(edit tx, day)
-  build(edit tx, day, licensed, forecast)
-}
-
-// These are what the latest reads returned for the channels, and for that day's forecast.
-spec fn is_as_saved(day: Date, licensed: [Channel], forecast: [Prediction]) -> Bool {
-  (last licensed_channels returned channels and licensed == channels)
-    and (last saved_forecast(_, read_day) returned saved and read_day == day and forecast == saved)
+  build(edit tx, licensed, [DayForecast { day, forecast }])
 }
 
 fn licensed_channels(edit tx: Tx) -> List<Channel> {
   tx.all<Channel>("select khz from {access.channels()}")
 }
 
-// These are the days that have a plan.
-fn days_from_today(edit tx: Tx) -> List<Date> {
+data HourRow is Row { day: Date, planned: PlannedHour }
+
+fn forecasts_from_today(edit tx: Tx) -> List<DayForecast> {
+  claim if succeeds {
+    last hours_from_today returned rows and result == forecasts_by_day(rows)
+  }
+
+  forecasts_by_day(hours_from_today(edit tx))
+}
+
+fn hours_from_today(edit tx: Tx) -> List<HourRow> {
   today = database.today(edit tx)
-  tx.all<Date>("select day from {access.plans()} where day >= {today} order by day")
+  tx.all<HourRow>("select * from {access.plan_hours()} where day >= {today} order by day")
+}
+
+fn forecasts_by_day(rows: [HourRow]) -> List<DayForecast> {
+  // No day is missed, and each has its own predictions.
+  claim every row in rows { result.any(found => found.day == row.day) }
+  claim every found in result {
+    found.forecast == rows.filter(row => row.day == found.day).map(row => row.planned.prediction)
+  }
+
+  rows
+    .group_by(row => row.day)
+    .map((day, hours) => DayForecast { day, forecast: forecast_in(hours) })
 }
 
 fn saved_forecast(edit tx: Tx, day: Date) -> Forecast {
-  saved = tx.all<Prediction>("select * from {access.plan_hours()} where day = {day}")
-  Forecast.of(saved) else panic("a plan is saved with all of its hours")
+  forecast_in(tx.all<HourRow>("select * from {access.plan_hours()} where day = {day}"))
 }
 
-data HourRow is Row { day: Date, planned: PlannedHour }
+fn forecast_in(rows: [HourRow]) -> Forecast {
+  Forecast.of(rows.map(row => row.planned.prediction))
+    else panic("a plan is saved with all of its hours")
+}
 
-fn build(edit tx: Tx, day: Date, licensed: [Channel], forecast: Forecast) {
-  // The rows that it saves are that day's, and are the plan that those channels and forecast give.
+// Saves all of the days together. With a trip to the database for each, a change of channels would
+// take long enough to lose to every upload.
+fn build(edit tx: Tx, licensed: [Channel], days: [DayForecast]) {
+  // The rows that it saves are those of each day's plan in turn.
   claim before Tx.insert_all<access.PlanHours, sql.Everyone, HourRow>(_, _, saved, _) {
-    saved.map(row => row.planned) == day_plan.plan_hours(licensed, forecast)
-      and every row in saved { row.day == day }
-  }
-
-  // No hour is left out or saved twice.
-  claim before Tx.insert_all<access.PlanHours, sql.Everyone, HourRow>(_, _, saved, _) {
-    every hour in 0..24 { saved.count(row => row.planned.prediction.hour == hour) == 1 }
+    saved == days.flat_map(given => rows_for(licensed, given))
   }
 
   claim if succeeds {
     Tx.insert_all<access.PlanHours, sql.Everyone, HourRow> returned _
   }
 
-  rows = day_plan.plan_hours(licensed, forecast).map(planned => HourRow { day, planned })
+  dates = days.map(given => given.day)
+  rows = days.flat_map(given => rows_for(licensed, given))
 
   // A sheet shows whole seconds, so each build of a day needs a later second than the last.
   tx.execute("""
-    insert into {access.plans()} (day, built_at) values ({day}, now())
+    insert into {access.plans()} (day, built_at) select unnest({dates}::date[]), now()
     on conflict (day) do update
       set built_at = greatest(excluded.built_at, date_trunc('second', plan.built_at) + {1s})
     """)
-  tx.execute("delete from {access.plan_hours()} where day = {day}")
+  tx.execute("delete from {access.plan_hours()} where day = any({dates})")
   _ = tx.insert_all(access.plan_hours(), rows)
+}
+
+fn rows_for(licensed: [Channel], given: DayForecast) -> List<HourRow> {
+  // The rows are that day's, and are the plan that those channels and its forecast give.
+  claim result.map(row => row.planned) == day_plan.plan_hours(licensed, given.forecast)
+  claim every row in result { row.day == given.day }
+
+  // No hour is left out or saved twice.
+  claim every hour in 0..24 {
+    result.count(row => row.planned.prediction.hour == hour) == 1
+  }
+
+  day_plan.plan_hours(licensed, given.forecast).map(planned => HourRow { day: given.day, planned })
 }
