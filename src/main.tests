@@ -681,7 +681,7 @@ test "no reply, log line or statement has a token in it" {
   })
 }
 
-// ## Trips to the database
+// ## The time that a change takes
 
 // A write that keeps conflicting only gets to run alone if it takes under 2 s, which is 40 of these
 // trips. So no route may make a trip for each plan.
@@ -700,6 +700,26 @@ test "with a year of plans in a database that's 50 ms away, every route answers 
 
     expect listed_channels() == "[4000]"
   })
+}
+
+// A lookup for each hour can take seconds in all. It has to pass the channels that were just
+// deleted, and Postgres reads the whole table each time if it remembers that as small.
+test "the database checks a year of plans with one read of the channels" {
+  with_server(() => with db.Pool = db.new_pool(), db.Db = test_db.of_scene() {
+    plan_a_year_on_7100()
+    reads = db.transaction(tx => {
+      earlier = reads_of_channels(edit tx)
+      expect tx.one<Int>("select count(*) from stale_hour") == 0
+      reads_of_channels(edit tx) - earlier
+    })
+
+    expect reads == 1
+  })
+}
+
+fn reads_of_channels(edit tx: db.Tx) -> Int {
+  tx.one<Int>("select seq_scan + idx_scan from pg_stat_xact_user_tables where relname = 'channel'")
+    else panic("there's no table of channels")
 }
 
 // ## The database's own rules
