@@ -6,6 +6,7 @@ import server/jobs_sql
 import server/row
 
 const plan_rules: Sql = embed "plan_rules.sql"
+const stale_hour: Sql = embed "stale_hour.sql"
 
 pub type Migrations {}
 
@@ -42,6 +43,7 @@ pub Migrations is db.Schema {
           initially deferred for each row execute function check_written_plan()
         """,
     ).ignorable(),
+    db.step("stale_hour_reads_channels_once", stale_hour).ignorable(),
   ]
 }
 
