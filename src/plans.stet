@@ -89,8 +89,8 @@ fn hours_from_today(edit tx: Tx) -> List<HourRow> {
 }
 
 fn forecasts_by_day(rows: [HourRow]) -> List<DayForecast> {
-  // No day is missed, and each has its own predictions.
-  claim every row in rows { result.any(found => found.day == row.day) }
+  // Each day is there once, with its own predictions.
+  claim every row in rows { result.count(found => found.day == row.day) == 1 }
   claim every found in result {
     found.forecast == rows.filter(row => row.day == found.day).map(row => row.planned.prediction)
   }
