@@ -11,6 +11,14 @@
 - **When is night?** The spec names no region. The rebuild is at 22:00 UTC unless `REBUILD_HOUR` says
   otherwise, and "the next day" is the next UTC day.
 - **Who may read a plan?** The spec gives members no accounts, so anyone who can reach the service may.
+- **Should a past day's sheet carry a warning?** It can name a channel that has since been withdrawn.
+  Its page says so, but the sheet only gives the day. A warning would need a row or a column of its own.
+- **Should an open page outlast the server?** A reload that can't reach the server gets the browser's
+  or the proxy's error page, and may not try again. Keeping the last plan on screen would take a
+  script, and could show a plan that's out of date.
+- **Will anyone edit the database by hand?** It's assumed that they won't. Postgres refuses most bad
+  edits, but those that README.md lists can leave members on an unlicensed channel with no warning.
+  The alternative is to refuse `truncate`, and every write that isn't serializable.
 
 ## Rules that must always hold
 1. I'm never sent to a channel below the hour's lowest usable frequency (LUF), or above its maximum
@@ -32,7 +40,7 @@
 - A change of channels rebuilds today's plan and every later one. A past day keeps the plan it had, and
   its page warns that the day has passed.
 - The page and the sheet give the time of the plan's build, to the second. Each build of a day shows a
-  later time than the one before, so after several builds in one second it runs a little ahead.
+  later time than the one before, so a burst of builds runs ahead of the clock, by up to a second each.
 - A day with no forecast has no plan. Its page says so, and both that and its sheet have status 404.
 - Today's page marks the current hour. Every page reloads itself once a minute. If the plan can't
   be read, as when the database is down, the page says so and goes on reloading.

@@ -34,7 +34,7 @@ Once it prints `ready`, enter the channels, upload a forecast for today, and rea
 | `GET /channels` | Anyone | Lists the licensed channels |
 | `PUT /channels` | The coordinator | Replaces the whole list |
 | `PUT /forecasts/DAY` | The station | Replaces the day's 24 predictions |
-| `GET /healthz` | Anyone | Says whether the server is up |
+| `GET /healthz` | Anyone | Says whether the server is up. It doesn't check the database |
 
 | Setting | Meaning |
 |-|-|
@@ -56,8 +56,8 @@ It speaks plain HTTP, so put it behind a proxy with TLS before the tokens cross 
 - A plan has each of the 24 hours once, and each is planned by its own prediction.
 
 **Proved of saving,** for every route and job, including any that's added later:
-- The app writes its tables in just two places: where it replaces the channels, and where it saves a
-  day's plan.
+- The app writes its tables in just two places: where it replaces the channels, and where it saves
+  plans.
 - A change of channels only succeeds if it goes on to rebuild every plan that it finds for today and
   later, each from the channels that it then reads and that day's saved forecast.
 - The rows that are sent to be saved for a day are its plan, with each of the 24 hours once.
@@ -75,16 +75,20 @@ commit any of these, whether it comes from the server or from another program:
 - A write to a plan that leaves it different from what the saved channels and its forecast give.
 - A change of channels that leaves today's plan, or a later one, different from what they give.
 
-Another program can get past the last three by `truncate`, by turning triggers off, or by racing
-with a write in a transaction that isn't serializable.
+Another program can get past the last three by `truncate`, by turning the checks off, or by racing
+with a write in a transaction that isn't serializable. Sending the channels again mends a stale plan
+for today or later.
 
 **Only tested:**
 - What's saved is the list or the forecast that was sent, and valid requests are accepted, up to the
   ends of each range.
-- That holds when writes race or the server crashes, and a reader gets one whole plan.
+- What's saved stays right when writes race or the server crashes, and a reader gets one whole plan.
+- A change of channels gets through while the station uploads, even with a year of plans in a distant
+  database. Several changes at once amid constant uploads can still get a 503, which saves nothing.
 - A change of channels leaves past plans alone, and a day becomes past at midnight UTC.
 - The page and the sheet show the saved plan. Today's page marks the current hour, and each page
-  asks the browser to reload it once a minute. The tests read the HTML, and don't run a browser.
+  asks the browser to reload it once a minute, even while the database is down. The tests read the
+  HTML, and don't run a browser.
 - Each build of a day shows a later time than the last.
 - The nightly rebuild.
 - Only the coordinator and the station can write, and each only its own data. No reply or log line
