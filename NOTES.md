@@ -1,48 +1,71 @@
 # Notes
 
 ## Open questions about the spec
-- **Which clock?** The spec names no time zone. Days and hours are UTC, as is usual in radio logs and
-  forecasts, so every day has 24 hours.
-- **Does a change wait for the night?** The spec only says that the next day's plan is rebuilt every
-  night. Waiting would leave members on a channel that's no longer licensed, or that a corrected
-  forecast rules out, so an upload or a change of channels takes effect at once. A sheet that was
-  printed before it is then out of date. The nightly rebuild still runs, and normally confirms
-  the plan that's there.
-- **When is night?** The spec names no region. The rebuild is at 22:00 UTC unless `REBUILD_HOUR` says
-  otherwise, and "the next day" is the next UTC day.
-- **Who may read a plan?** The spec gives members no accounts, so anyone who can reach the service may.
-- **Should a past day's sheet carry a warning?** It can name a channel that has since been withdrawn.
-  Its page says so, but the sheet only gives the day. A warning would need a row or a column of its own.
-- **Should an open page outlast the server?** A reload that can't reach the server gets the browser's
-  or the proxy's error page, and may not try again. Keeping the last plan on screen would take a
-  script, and could show a plan that's out of date.
-- **Will anyone edit the database by hand?** It's assumed that they won't. Postgres refuses most bad
-  edits, but those that README.md lists can leave members on an unlicensed channel with no warning.
-  The alternative is to refuse `truncate`, and every write that isn't serializable.
+There are none.
 
 ## Rules that must always hold
-1. I'm never sent to a channel below the hour's lowest usable frequency (LUF), or above its maximum
-   usable frequency (MUF).
-2. No plan for today or a later day sends me to a channel that we aren't licensed for.
+A channel is *eligible* in an hour if it's licensed, no closure of it covers that hour, and it lies
+from the hour's lowest usable frequency (LUF) up to its maximum usable frequency (MUF).
+
+1. I'm never sent to a channel, first or alternate, below the hour's LUF or above its MUF.
+2. No plan for today or a later day sends me to a channel that we aren't licensed for. An alternate,
+   on any day, was licensed when it was planned.
 3. I get the eligible channel nearest 85 percent of the MUF, rounded down, and the lower of two that
    are equally near.
 4. An hour says that it has no channel when none is eligible, and only then.
 5. The page and net control's sheet show the same plan: all 24 hours of that day's latest forecast.
-6. Only the coordinator changes the channels, and only the forecasting station uploads forecasts.
+6. Only the coordinator changes the channels, closes one or lifts a closure, and only the forecasting
+   station uploads forecasts.
+7. No plan for today or later names a channel, first or alternate, in an hour when it's closed.
+8. An alternate is never its hour's first channel. An hour says "No alternate" only when fewer than
+   two channels are eligible.
+9. Lifting a closure leaves today's and later plans with the channels and alternates that they'd have
+   had without it.
 
 ## Other rules
+- Days and hours are UTC, so every day has 24 hours.
+- Every change takes effect at once, and a sheet that was printed before it is then out of date.
+- Anyone who can reach the service may read the plans, the channels and the closures.
+- Editing the database by hand isn't supported.
 - A channel is 1 to 1,000,000 kHz, and a LUF or a MUF is 0 to 1,000,000 kHz. The net may have up to
   1,000 channels, or none. One that's listed twice counts once.
 - A forecast whose LUF is above its MUF is a blackout and not a mistake. That hour has no channel.
 - A forecast that lacks an hour or repeats one is refused whole, and the earlier one stays.
 - A forecast may be for a past day, or for one up to 366 days ahead. Either is planned with the
-  channels that are licensed when it's uploaded.
+  channels that are licensed when it's uploaded, and obeys every closure that hasn't been lifted, even
+  one that's no longer current.
 - A change of channels rebuilds today's plan and every later one. A past day keeps the plan it had, and
-  its page warns that the day has passed.
+  its page warns that the day has passed. Its sheet is a record, and has no warning.
 - The page and the sheet give the time of the plan's build, to the second. Each build of a day shows a
   later time than the one before, so a burst of builds runs ahead of the clock, by up to a second each.
 - A day with no forecast has no plan. Its page says so, and both that and its sheet have status 404.
 - Today's page marks the current hour. Every page reloads itself once a minute. If the plan can't
-  be read, as when the database is down, the page says so and goes on reloading.
+  be read, as when the database is down, the page says so and goes on reloading. It needn't outlast
+  the server: a reload that can't reach that gets the browser's own error.
+- The nightly rebuild is at 22:00 UTC unless `REBUILD_HOUR` says otherwise, and is of the next UTC day.
 - If the next day has no forecast, the nightly rebuild logs a warning. If the server was off at its
   hour, it runs once at the next start, for the day after that start.
+
+### Alternates
+- An hour's alternate is chosen by rule 3 from the other eligible channels that are at least 50 kHz
+  from its first. If there's none of those, it's chosen from all the other eligible channels.
+- It's shown next to the channel: in the page's table, in its "Now" notice, and on the sheet.
+- The upgrade that brought alternates adds them to the plans for today and later, which gives each a
+  new "Built" time. An earlier plan says "Not recorded" in every hour, unless its forecast is sent again.
+
+### Closures
+- On each day from `first_day` to `last_day`, a closure closes its channel at `start_hour` for `hours`
+  hours, running on past midnight. If `last_day` is left out or null, that goes on until it's lifted,
+  and replies leave it out.
+- Closures may overlap, and they outlast changes to the list of channels. A request that's sent twice
+  makes two closures.
+- A closure is current if it's not lifted and covers an hour of today, even one that's over, or of a
+  later day. One that's no longer current isn't listed, but can still be lifted.
+- A closure is refused with 400 for a bad field, a last day before the first, a channel that isn't
+  licensed, if it wouldn't be current, or if it would make more than 200 current.
+- A reason is 1 to 200 Unicode code points. It can't have a NUL, which Postgres can't store.
+- Closing or lifting rebuilds the plans for today and later in which the closure covers an hour, even
+  if their channels don't change. Every other plan keeps its "Built" time.
+- `hours_lost` has the hours of those plans that had a channel and now have none, in time order.
+- The page of a plan for today or later lists the closures that cover any of its hours, oldest first,
+  each with its channel, the start of each hour that's closed on that day, and its reason as typed.
