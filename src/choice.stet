@@ -44,6 +44,45 @@ pub fn choose(licensed: [Channel], window: Window) -> Channel? {
     .min_by(channel => ((channel - target).abs(), channel))
 }
 
+// Interference spreads, so an alternate is this far from the first channel if it can be.
+const clear_gap_khz = 50
+
+// Returns none if no channel but `first` is eligible.
+pub fn choose_alternate(licensed: [Channel], window: Window, first: Channel) -> Channel? {
+  // Members who leave a jammed channel go to another, which they may use and would be heard on.
+  claim if result is some(chosen) {
+    chosen != first and licensed.has(chosen) and window.luf_khz <= chosen <= window.muf_khz
+  }
+
+  // They're never left with nowhere to go while a second channel would work.
+  claim if result is none {
+    every channel in licensed {
+      channel == first or channel < window.luf_khz or channel > window.muf_khz
+    }
+  }
+
+  // One that's clear of the first channel wins over any that isn't. Otherwise the usual rule
+  // decides.
+  claim if result is some(chosen) {
+    every other in licensed {
+      if window.luf_khz <= other <= window.muf_khz and other != chosen and other != first {
+        if is_clear(chosen, first) == is_clear(other, first) {
+          beats(chosen, other, window.target_khz())
+        } else {
+          is_clear(chosen, first)
+        }
+      }
+    }
+  }
+
+  choose(licensed.filter(channel => (channel - first).abs() >= clear_gap_khz), window)
+    else choose(licensed.filter(channel => channel != first), window)
+}
+
+spec fn is_clear(channel: Int, first: Int) -> Bool {
+  channel <= first - 50 or channel >= first + 50
+}
+
 // The channel nearer the target wins, and a tie goes to the lower frequency.
 spec fn beats(winner: Int, loser: Int, target: Int) -> Bool {
   winner_gap = max(winner - target, target - winner)

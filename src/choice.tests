@@ -34,3 +34,26 @@ test "there's no channel if none is licensed, none is usable, or there's a black
   expect choose([1999, 10_001], between(2000, 10_000)) is none
   expect choose([5000, 7100, 9000], between(9000, 5000)) is none
 }
+
+// In these, the target is 7650.
+test "an alternate is at least 50 kHz from the first channel, on either side" {
+  window = between(3000, 9000)
+  expect choose_alternate([3600, 5357, 7100, 7120], window, 7120) == 5357
+  expect choose_alternate([5357, 7070, 7100, 7120], window, 7120) == 7070
+  expect choose_alternate([5357, 7071, 7100, 7120], window, 7120) == 5357
+  expect choose_alternate([5357, 7650, 7700], window, 7650) == 7700
+  expect choose_alternate([5357, 7650, 7699], window, 7650) == 5357
+}
+
+test "a tie between alternates goes to the lower frequency" {
+  expect choose_alternate([7750, 7650, 7550], between(3000, 9000), 7650) == 7550
+  expect choose_alternate([7660, 7650, 7640], between(3000, 9000), 7650) == 7640
+}
+
+test "a close channel is the alternate if no clear one is eligible" {
+  expect choose_alternate([5357, 7090, 7100, 7120, 10_130], between(7000, 9000), 7120) == 7100
+}
+
+test "there's no alternate if only the first channel is eligible, even if it's listed twice" {
+  expect choose_alternate([7100, 7120, 7120, 10_130], between(7110, 9000), 7120) is none
+}
