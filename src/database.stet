@@ -7,6 +7,7 @@ import server/row
 
 const plan_rules: Sql = embed "plan_rules.sql"
 const stale_hour: Sql = embed "stale_hour.sql"
+const check_together: Sql = embed "check_together.sql"
 
 pub type Migrations {}
 
@@ -44,6 +45,7 @@ pub Migrations is db.Schema {
         """,
     ).ignorable(),
     db.step("stale_hour_reads_channels_once", stale_hour).ignorable(),
+    db.step("check_plans_together", check_together).ignorable(),
   ]
 }
 

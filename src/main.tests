@@ -717,6 +717,23 @@ test "the database checks a year of plans with one read of the channels" {
   })
 }
 
+test "the database checks a change of channels and all of its plans together" {
+  with_server(() => with db.Pool = db.new_pool(), db.Db = test_db.of_scene() {
+    plan_a_year_on_7100()
+    reads = db.transaction(tx => {
+      tx.execute("insert into channel values (1000)")
+      tx.execute("""
+        with removed as (delete from plan_hour returning *) insert into plan_hour select * from removed
+        """)
+      earlier = reads_of_channels(edit tx)
+      tx.execute("set constraints all immediate")
+      reads_of_channels(edit tx) - earlier
+    })
+
+    expect reads == 1
+  })
+}
+
 fn reads_of_channels(edit tx: db.Tx) -> Int {
   tx.one<Int>("select seq_scan + idx_scan from pg_stat_xact_user_tables where relname = 'channel'")
     else panic("there's no table of channels")
@@ -810,6 +827,25 @@ test "the database refuses a plan that has a wrong channel, or lacks an hour" {
     }
 
     expect saved_channels(today) == all_day("7100")
+  })
+}
+
+test "the database finds a bad day among good ones that are written with it" {
+  with_server(() => {
+    expect put_channels([3600, 7100]).status() == 200
+    for day in [yesterday, today, tomorrow] {
+      expect upload(day, steady(2000, 9000)).status() == 204
+    }
+
+    for bad in [yesterday, today, tomorrow] {
+      expect rule_broken_by([
+        "insert into channel values (1000)",
+        """
+          with removed as (delete from plan_hour where hour = 5 returning *) insert into plan_hour
+          select day, 5, 2000, 9000, case day::text when {bad} then 3600 else 7100 end from removed
+          """,
+      ]) == "plan_follows_channels"
+    }
   })
 }
 
