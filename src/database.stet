@@ -8,6 +8,7 @@ import server/row
 const plan_rules: Sql = embed "plan_rules.sql"
 const stale_hour: Sql = embed "stale_hour.sql"
 const check_together: Sql = embed "check_together.sql"
+const alternates: Sql = embed "alternates.sql"
 
 pub type Migrations {}
 
@@ -46,6 +47,19 @@ pub Migrations is db.Schema {
     ).ignorable(),
     db.step("stale_hour_reads_channels_once", stale_hour).ignorable(),
     db.step("check_plans_together", check_together).ignorable(),
+    db.step(
+      "add_has_alternates",
+      "alter table plan add column has_alternates boolean not null default true",
+    ).ignorable(),
+    db.step(
+      "add_alternate",
+      """
+        alter table plan_hour add column alternate_khz integer,
+          add constraint alternate_is_usable check (alternate_khz between luf_khz and muf_khz)
+        """,
+    ).ignorable(),
+    // From here on, the database refuses the plans that an older build makes.
+    db.step("fill_alternates", alternates).block_rollback(),
   ]
 }
 

@@ -57,8 +57,8 @@ proof fn next_hour_adds(predictions: [Prediction], hour: Int) {
   if predictions.size > 0 { next_hour_adds(predictions[..predictions.size - 1], hour) }
 }
 
-// The channel is none if no licensed channel is eligible.
-pub data PlannedHour { prediction: Prediction, channel_khz: Channel? }
+// The channel is none if no channel is eligible, and the alternate is none unless two are.
+pub data PlannedHour { prediction: Prediction, channel_khz: Channel?, alternate_khz: Channel? }
 pub PlannedHour is Row
 
 pub const no_channel_text: Str = "No eligible channel"
@@ -68,11 +68,7 @@ pub fn PlannedHour.start_text(self) -> Text { "{@prediction.hour.zero_pad(2)}:00
 pub fn plan_hours(licensed: [Channel], forecast: Forecast) -> List<PlannedHour> {
   // Every hour of the forecast is planned, by its own prediction.
   claim result.size == forecast.size
-  claim every at, given in forecast {
-    result[at].prediction == given
-      and result[at].channel_khz
-        == choice.choose(licensed, Window { luf_khz: given.luf_khz, muf_khz: given.muf_khz })
-  }
+  claim every at, given in forecast { result[at] == plan_hour(licensed, given) }
 
   // The plan has exactly one line for each hour of the day.
   claim every hour in 0..24 {
@@ -81,13 +77,28 @@ pub fn plan_hours(licensed: [Channel], forecast: Forecast) -> List<PlannedHour> 
 
   // No line of the plan names a channel that's unlicensed, or unusable in that line's hour.
   claim every planned in result {
-    if planned.channel_khz is some(channel) {
-      licensed.has(channel) and planned.prediction.luf_khz <= channel <= planned.prediction.muf_khz
+    every channel: Channel {
+      if planned.channel_khz == channel or planned.alternate_khz == channel {
+        licensed.has(channel)
+          and planned.prediction.luf_khz <= channel <= planned.prediction.muf_khz
+      }
     }
   }
 
-  forecast.map(prediction => PlannedHour {
-    prediction,
-    channel_khz: choice.choose(licensed, prediction.window()),
-  })
+  forecast.map(prediction => plan_hour(licensed, prediction))
+}
+
+fn plan_hour(licensed: [Channel], prediction: Prediction) -> PlannedHour {
+  spec given = Window { luf_khz: prediction.luf_khz, muf_khz: prediction.muf_khz }
+  claim result.prediction == prediction and result.channel_khz == choice.choose(licensed, given)
+  claim match result.channel_khz {
+    some(first) => result.alternate_khz == choice.choose_alternate(licensed, given, first)
+    none => result.alternate_khz is none
+  }
+
+  window = prediction.window()
+  first = choice.choose(licensed, window)
+    else return PlannedHour { prediction, channel_khz: none, alternate_khz: none }
+  alternate_khz = choice.choose_alternate(licensed, window, first)
+  PlannedHour { prediction, channel_khz: first, alternate_khz }
 }

@@ -15,6 +15,13 @@ test "each hour gets its own channel" {
   expect channels[23] is none
 }
 
+test "an hour has an alternate only if two channels are eligible in it" {
+  alternates = plan_hours([4000, 7100], rising_day()).map(planned => planned.alternate_khz)
+  expect alternates[..9].all(alternate => alternate is none)
+  expect alternates[9..11].all(alternate => alternate == 4000)
+  expect alternates[11..].all(alternate => alternate is none)
+}
+
 test "a forecast's hours may be in any order" {
   expect Forecast.of(rising_day().reversed()) is not none
 }

@@ -179,6 +179,9 @@ test "the database itself refuses a channel outside its hour's usable frequencie
         expect db.transaction(
           tx => tx.execute("update plan_hour set channel_khz = {khz}")
         ) fails error.Error { cause: :constraint("channel_is_usable"), .. }
+        expect db.transaction(
+          tx => tx.execute("update plan_hour set alternate_khz = {khz}")
+        ) fails error.Error { cause: :constraint("alternate_is_usable"), .. }
       }
     }
   })
@@ -224,7 +227,7 @@ fn plan_a_year_on_7100() {
   expect put_channels([3600, 7100]).status() == 200
   commit([
     "insert into plan select '2027-03-01'::date + n, now() from generate_series(0, 366) n",
-    "insert into plan_hour select day, hour, 2000, 9000, 7100 from plan, generate_series(0, 23) hour order by day",
+    "insert into plan_hour select day, hour, 2000, 9000, 7100, 3600 from plan, generate_series(0, 23) hour order by day",
   ])
 }
 
@@ -768,7 +771,9 @@ test "the database refuses a change of channels that leaves a plan for today or 
       ["update channel set khz = 7701 where khz = 7700"],
       ["insert into channel values (7699)"],  // nearer
       ["insert into channel values (7600)"],  // as near, and lower
-      ["insert into channel values (4000)", "set constraints all immediate", "delete from channel"],
+      ["insert into channel values (4000)"],  // a nearer alternate
+      ["delete from channel where khz = 3600"],
+      ["insert into channel values (3000)", "set constraints all immediate", "delete from channel"],
     ]
     for statements in stale { expect rule_broken_by(statements) == "plan_follows_channels" }
     expect listed_channels() == "[3600,7700]"
@@ -801,10 +806,14 @@ test "the database refuses a plan that has a wrong channel, or lacks an hour" {
       ["update plan_hour set channel_khz = 7650 where hour = 5"],  // unlicensed
       ["update plan_hour set channel_khz = 3600 where hour = 5"],
       ["update plan_hour set channel_khz = null where hour = 5"],
+      ["update plan_hour set alternate_khz = 7650 where hour = 5"],
+      ["update plan_hour set alternate_khz = 7100 where hour = 5"],
+      ["update plan_hour set alternate_khz = 3600 where hour = 5"],
+      ["update plan_hour set alternate_khz = null where hour = 5"],
       ["update plan_hour set muf_khz = 9600 where hour = 5"],  // This forecast gives 8200.
       [
         "delete from plan_hour where hour = 5",
-        "insert into plan_hour values ('2027-03-01', 5, 2000, 9000, 3600)",
+        "insert into plan_hour values ('2027-03-01', 5, 2000, 9000, 3600, 8200)",
       ],
     ]
     for statements in wrong { expect rule_broken_by(statements) == "plan_follows_channels" }
@@ -842,7 +851,7 @@ test "the database finds a bad day among good ones that are written with it" {
         "insert into channel values (1000)",
         """
           with removed as (delete from plan_hour where hour = 5 returning *) insert into plan_hour
-          select day, 5, 2000, 9000, case day::text when {bad} then 3600 else 7100 end from removed
+          select day, 5, 2000, 9000, case day::text when {bad} then null else 7100 end, 3600 from removed
           """,
       ]) == "plan_follows_channels"
     }
@@ -867,9 +876,9 @@ fn stray_writes() -> List<sql.Statement> {
     "insert into plan values ('2027-03-02', now())",
     "update plan set day = day + 1",
     "delete from plan",
-    "insert into plan_hour select max(day), generate_series(0, 23), 2000, 9000, 7100 from plan",
+    "insert into plan_hour select max(day), generate_series(0, 23), 2000, 9000, 7100, 3600 from plan",
     "update plan_hour set day = day + 1",
-    "update plan_hour set channel_khz = 7600",
+    "update plan_hour set channel_khz = 7600, alternate_khz = 7100",
     "delete from plan_hour",
     "set constraints all immediate",
   ]
@@ -906,9 +915,8 @@ test "whichever three writes another program makes, the plans that it can commit
           (licensed, saved) = outcome_of([first, second, third]) else continue
           for plan in saved {
             expect plan.hours.size == 24
-            expect plan.hours.all(
-              planned => planned.channel_khz == choice.choose(licensed, planned.prediction.window())
-            )
+            forecast = plan.hours.map(planned => planned.prediction)
+            expect plan.hours == day_plan.plan_hours(licensed, forecast)
           }
         }
       }
@@ -917,36 +925,57 @@ test "whichever three writes another program makes, the plans that it can commit
 }
 
 // A rule that was too strict would refuse good uploads, and one too loose would let bad plans in.
-test "the database accepts just the channel that the proved code chooses, in every small case" {
-  pool: List<choice.Channel> = [3, 5, 6, 7, 9]
+test "the database accepts just the channels that the proved code chooses, in every small case" {
+  // The first pool has every gap near the target, and the second has those around 50 kHz.
+  (pool, limits): (List<choice.Channel>, List<Int>) = each(
+    ([3, 5, 6, 7, 9], List.filled_by(11, khz => khz)),
+    ([120, 121, 170, 219, 220], [0, 120, 121, 122, 170, 171, 200, 219, 220, 230, 260]),
+  )
+
   with_server(() => with db.Pool = db.new_pool(), db.Db = test_db.of_scene() {
     for subset in 0..32 {
       licensed = pool.filter(khz => (subset >> (pool.find(khz) else 0)) % 2 == 1)
       accepted = db.transaction(tx => {
         tx.execute("insert into channel select unnest({licensed}::int[])")
 
-        // There's a day for each window, whose hours try each channel in it, and none.
+        // There's a day for each window. Its hours try each channel in it, and none, with the
+        // expected alternate, and then each alternate with the expected channel.
         tx.execute(
           "insert into plan select '2000-01-01'::date + n, now() from generate_series(0, 120) n"
         )
         tx.execute("""
           insert into plan_hour
-          select '2000-01-01'::date + n, khz, n / 11, n % 11, nullif(khz, 0)
-          from generate_series(0, 120) n, generate_series(0, 10) khz
-          where khz = 0 or khz between n / 11 and n % 11
+          select '2000-01-01'::date + n, hour, limits[n / 11 + 1], limits[n % 11 + 1]
+          from generate_series(0, 120) n, generate_series(0, 23) hour, (select {limits}::int[] limits) l
           """)
-        rows = tx.all<day_plan.PlannedHour>(
-          "select * from plan_hour where (day, hour) not in (select * from stale_hour) order by day"
-        )
+        tx.execute("""
+          update plan_hour saved set
+            channel_khz = case when saved.hour < 12 then tried else first_khz end,
+            alternate_khz = case when saved.hour < 12 then second_khz else tried end
+          from (
+            select day, hour, first_khz, second_khz, ({pool}::int[] || array[1, 2, 4, 8, 10])[hour % 12] tried
+            from expected_hour
+          ) trial
+          where (saved.day, saved.hour) = (trial.day, trial.hour)
+            and (tried between luf_khz and muf_khz) is not false
+          """)
+        rows = tx.all<day_plan.PlannedHour>("""
+          select distinct on (day, channel_khz, alternate_khz) * from plan_hour
+          where (day, hour) not in (select * from stale_hour) order by day
+          """)
         tx.rollback()
         rows
       })
 
       expect accepted.size == 121
       for at, row in accepted {
-        window = choice.Window { luf_khz: at / 11, muf_khz: at % 11 }
+        window = choice.Window { luf_khz: limits[at / 11], muf_khz: limits[at % 11] }
         expect row.prediction.window() == window
         expect row.channel_khz == choice.choose(licensed, window)
+        expect row.alternate_khz == match row.channel_khz {
+          some(first) => choice.choose_alternate(licensed, window, first)
+          none => none
+        }
       }
     }
   })
@@ -966,6 +995,26 @@ test "a database from before those rules gets them, and keeps its past plans" {
     expect put_channels([5357]).status() == 200
     expect saved_channels(today) == all_day("5357")
     expect saved_channels(yesterday) == all_day("7100")
+  })
+}
+
+test "the upgrade adds alternates to a year of plans, and not to a past one" {
+  inserts: List<Sql> = [
+    "insert into channel values (3600), (5357), (7100), (7120), (10130)",
+    """
+      with added as (
+        insert into plan select '2027-02-28'::date + n, now() from generate_series(0, 367) n returning day)
+      insert into plan_hour select day, hour, 3000, 9000, 7120 from added, generate_series(0, 23) hour
+      """,
+  ]
+  test_db.run(main, database.Migrations.steps[..7], settings: tokens, inserts: inserts, () => {
+    expect test_db.rows("""
+      select concat_ws(' ', min(day), count(*), channel_khz, alternate_khz, has_alternates)
+      from plan join plan_hour using (day) group by channel_khz, alternate_khz, has_alternates order by 1
+      """)
+      == [[some("{yesterday} 24 7120 f")], [some("{today} 8808 7120 5357 t")]]
+    expect rule_broken_by(["update plan_hour set alternate_khz = null where day = '2027-03-01'"])
+      == "plan_follows_channels"
   })
 }
 

@@ -128,7 +128,8 @@ fn build(edit tx: Tx, licensed: [Channel], days: [DayForecast]) {
   tx.execute("""
     insert into {access.plans()} (day, built_at) select unnest({dates}::date[]), now()
     on conflict (day) do update
-      set built_at = greatest(excluded.built_at, date_trunc('second', plan.built_at) + {1s})
+      set built_at = greatest(excluded.built_at, date_trunc('second', plan.built_at) + {1s}),
+        has_alternates = true
     """)
   tx.execute("delete from {access.plan_hours()} where day = any({dates})")
   _ = tx.insert_all(access.plan_hours(), rows)
