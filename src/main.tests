@@ -315,11 +315,11 @@ test "a day's page shows every hour in order, and says when one has no channel" 
     expect rows.size == 24
     for hour, row in rows {
       expect row.join("|") == match hour {
-        0 => "00:00|No eligible channel|2000|3059|3599"
-        9 => "09:00|7100 kHz|2000|7650|9000"
-        10 => "10:00|8200 kHz|7101|6970|8201"
-        23 => "23:00|No eligible channel|9000|4250|5000"
-        else => "{hour.zero_pad(2)}:00|3600 kHz|2000|4250|5000"
+        0 => "00:00|No eligible channel|No alternate|2000|3059|3599"
+        9 => "09:00|7100 kHz|8200 kHz|2000|7650|9000"
+        10 => "10:00|8200 kHz|No alternate|7101|6970|8201"
+        23 => "23:00|No eligible channel|No alternate|9000|4250|5000"
+        else => "{hour.zero_pad(2)}:00|3600 kHz|No alternate|2000|4250|5000"
       }
     }
 
@@ -455,11 +455,12 @@ test "the sheet has the same plan as the page" {
     upload_varied_day(today)
     rows = sheet_rows(today)
     expect rows[0].join("|")
-      == "Day|Hour (UTC)|Channel (kHz)|LUF (kHz)|Target (kHz)|MUF (kHz)|Built (UTC)"
-    expect rows[1][..6].join("|") == "2027-03-01|00:00|No eligible channel|2000|3059|3599"
-    expect rows[10][..6].join("|") == "2027-03-01|09:00|7100|2000|7650|9000"
-    expect rows[10][6].starts_with("2027-03-01 09:00:")
-    expect rows[1..].map(row => row[1..6].join("|"))
+      == "Day|Hour (UTC)|Channel (kHz)|Alternate (kHz)|LUF (kHz)|Target (kHz)|MUF (kHz)|Built (UTC)"
+    expect rows[1][..7].join("|")
+      == "2027-03-01|00:00|No eligible channel|No alternate|2000|3059|3599"
+    expect rows[10][..7].join("|") == "2027-03-01|09:00|7100|8200|2000|7650|9000"
+    expect rows[10][7].starts_with("2027-03-01 09:00:")
+    expect rows[1..].map(row => row[1..7].join("|"))
       == page_rows("/").map(row => row.join("|").replace(" kHz", ""))
   })
 }
@@ -478,30 +479,113 @@ test "the page links to the sheet, which downloads as a file named for its day" 
   })
 }
 
+// ## Alternates
+
+const day_3: Str = "2027-03-03"
+const day_4: Str = "2027-03-04"
+const usual_channels: List<Int> = [3600, 5357, 7100, 7120, 10_130]
+const days_from_today: List<Str> = [today, tomorrow, day_3, day_4]
+
+// The target is 7650 in every hour, from yesterday to three days ahead.
+fn with_usual_plans(scene: fn()) {
+  with_server(() => {
+    expect put_channels(usual_channels).status() == 200
+    for day in [yesterday] + days_from_today {
+      expect upload(day, steady(3000, 9000)).status() == 204
+    }
+
+    scene()
+  })
+}
+
+// Returns each hour's channel and alternate, as in "7120/5357". The page and the sheet have to
+// agree.
+fn pairs(day: Str) -> List<Text> {
+  on_sheet = sheet_rows(day)[1..].map(row => "{row[2]}/{row[3]}")
+  expect page_rows("/plans/{day}").map(row => "{row[1]}/{row[2]}".replace(" kHz", "")) == on_sheet
+  on_sheet
+}
+
+test "an alternate is the best channel that's at least 50 kHz from the first" {
+  with_usual_plans(() => {
+    for day in [yesterday] + days_from_today { expect pairs(day) == all_day("7120/5357") }
+
+    cases: List<(List<Int>, Text)> = [
+      (usual_channels + [7070], "7120/7070"),
+      (usual_channels + [7071], "7120/5357"),
+      ([7550, 7650, 7750], "7650/7550"),
+    ]
+    for (channels, expected) in cases {
+      expect put_channels(channels).status() == 200
+      for day in days_from_today { expect pairs(day) == all_day(expected) }
+    }
+
+    expect pairs(yesterday) == all_day("7120/5357")
+  })
+}
+
+// The first hours have two eligible channels that are close together, then one, and then none.
+fn narrowing_day() -> List<SentHour> {
+  var hours = steady(3000, 9000)
+  for hour, luf_khz in [7000, 7110, 9500] { hours[hour].luf_khz = luf_khz }
+  hours
+}
+
+test "an hour falls back on a close alternate, and says when it has none" {
+  with_usual_plans(() => {
+    expect upload(tomorrow, narrowing_day()).status() == 204
+    expect pairs(tomorrow)[..4]
+      == ["7120/7100", "7120/No alternate", "No eligible channel/No alternate", "7120/5357"]
+    expect anonymous().get("/").body.contains("Channel</th>\n    <th scope=\"col\">Alternate</th>")
+  })
+}
+
+fn now_notice() -> Text {
+  notice = anonymous().get("/").body.cut_text("Now, in the").1 else panic("there's no notice")
+  notice.cut_text("</p>").0
+    .replace("<strong>", "")
+    .replace("</strong>", "")
+    .words()
+    .list()
+    .join(" ")
+}
+
+test "the notice for the current hour gives its alternate" {
+  with_usual_plans(() => {
+    expect upload(tomorrow, narrowing_day()).status() == 204
+    expect now_notice() == "09:00 UTC hour: 7120 kHz. Alternate: 5357 kHz."
+    move_clock(16h)
+    expect now_notice() == "01:00 UTC hour: 7120 kHz. No alternate."
+    move_clock(1h)
+    expect now_notice() == "02:00 UTC hour: No eligible channel. No alternate."
+  })
+}
+
 // ## The ends of the ranges
 
 test "the lowest and the highest frequencies are accepted, and shown on the page and the sheet" {
-  // Each has a LUF, a MUF, the target and the channel.
-  cases: List<(Int, Int, Int, Int?)> = [
-    (0, 0, 0, none),
-    (0, 1, 0, 1),
-    (0, 1_000_000, 850_000, 1_000_000),
-    (1_000_000, 1_000_000, 850_000, 1_000_000),
-    (1_000_000, 0, 0, none),
-    (0, 999_999, 849_999, 1),
+  // Each has a LUF, a MUF, the target, the channel and the alternate.
+  cases: List<(Int, Int, Int, Int?, Int?)> = [
+    (0, 0, 0, none, none),
+    (0, 1, 0, 1, none),
+    (0, 1_000_000, 850_000, 1_000_000, 1),
+    (1_000_000, 1_000_000, 850_000, 1_000_000, none),
+    (1_000_000, 0, 0, none, none),
+    (0, 999_999, 849_999, 1, none),
   ]
 
   with_server(() => {
     expect put_channels([1_000_000, 1]).json_at("channels_khz") == "[1,1000000]"
     expect listed_channels() == "[1,1000000]"
 
-    for (luf_khz, muf_khz, target_khz, channel) in cases {
+    for (luf_khz, muf_khz, target_khz, channel, alternate) in cases {
       expect upload(today, steady(luf_khz, muf_khz)).status() == 204
       window = "{luf_khz}|{target_khz}|{muf_khz}"
-      on_page = channel.map(khz => "{khz} kHz") else "No eligible channel"
-      on_sheet = channel.map(khz => "{khz}") else "No eligible channel"
+      on_page = "{channel.map(khz => "{khz} kHz") else "No eligible channel"}|"
+        + (alternate.map(khz => "{khz} kHz") else "No alternate")
+      on_sheet = on_page.replace(" kHz", "")
       expect page_rows("/").map(row => row[1..].join("|")) == all_day("{on_page}|{window}")
-      expect sheet_rows(today)[1..].map(row => row[2..6].join("|"))
+      expect sheet_rows(today)[1..].map(row => row[2..7].join("|"))
         == all_day("{on_sheet}|{window}")
     }
   })
@@ -570,8 +654,8 @@ test "the furthest day that can be forecast moves on at midnight UTC" {
 // The page and every row of the sheet have to give the same one.
 fn built(day: Str) -> Text {
   rows = sheet_rows(day)
-  shown = rows[1][6]
-  expect rows[1..].map(row => row[6]) == all_day(shown)
+  shown = rows[1][7]
+  expect rows[1..].map(row => row[7]) == all_day(shown)
   expect anonymous().get("/plans/{day}").contains("Built {shown} UTC")
   shown
 }
@@ -1015,6 +1099,22 @@ test "the upgrade adds alternates to a year of plans, and not to a past one" {
       == [[some("{yesterday} 24 7120 f")], [some("{today} 8808 7120 5357 t")]]
     expect rule_broken_by(["update plan_hour set alternate_khz = null where day = '2027-03-01'"])
       == "plan_follows_channels"
+
+    // A sheet that has gained alternates is a newer one. The old ones were built an hour ago.
+    for day in days_from_today {
+      expect pairs(day) == all_day("7120/5357") and built(day).starts_with("{today} 09:00")
+    }
+
+    expect pairs(yesterday) == all_day("7120/Not recorded")
+    expect built(yesterday).starts_with("{today} 08:00")
+
+    sheets = [sheet_rows(yesterday), sheet_rows(today)]
+    kill()
+    start([])
+    expect [sheet_rows(yesterday), sheet_rows(today)] == sheets
+
+    expect upload(yesterday, narrowing_day()).status() == 204
+    expect pairs(yesterday)[..2] == ["7120/7100", "7120/No alternate"]
   })
 }
 
@@ -1084,34 +1184,49 @@ type DayNumber = Int where 0 <= it <= 2  // Yesterday, today or tomorrow, as the
 type Action = license(FewChannels) | forecast(DayNumber, SmallKhz, SmallKhz) | skip_8_hours | crash
 type Actions = List<Action> where it.size <= 10
 
-// Written from SPEC.md alone. Each line has the hour, the channel, the LUF, the target and the MUF.
-fn model_plan(licensed: [SmallKhz], hours: [SentHour]) -> List<Text> {
+// The model is written from SPEC.md and the tickets alone.
+fn model_choice(sent: SentHour, is_allowed: fn(Int) -> Bool) -> Int? {
+  target = sent.muf_khz * 85 / 100
+  var best: Int? = none
+  for khz in sent.luf_khz..=sent.muf_khz {
+    is_nearer = best.map(lower => (khz - target).abs() < (lower - target).abs()) else true
+    if is_allowed(khz) and is_nearer { best = khz }
+  }
+
+  best
+}
+
+// Each line has the hour, the channel, the alternate, the LUF, the target and the MUF.
+fn model_plan(licensed: [Int], hours: [SentHour]) -> List<Text> {
   hours.map(sent => {
-    target = sent.muf_khz * 85 / 100
-    var best: Int? = none
-    for khz in sent.luf_khz..=sent.muf_khz {
-      is_nearer = best.map(lower => (khz - target).abs() < (lower - target).abs()) else true
-      if licensed.any(channel => channel == khz) and is_nearer { best = khz }
+    var shown = "No eligible channel|No alternate"
+    if model_choice(sent, khz => licensed.has(khz)) is some(first) {
+      second = model_choice(sent, khz => licensed.has(khz) and (khz - first).abs() >= 50)
+        else model_choice(sent, khz => licensed.has(khz) and khz != first)
+      shown = "{first}|{second.map(khz => "{khz}") else "No alternate"}"
     }
 
-    channel = best.map(khz => "{khz}") else "No eligible channel"
-    "{sent.hour.zero_pad(2)}:00|{channel}|{sent.luf_khz}|{target}|{sent.muf_khz}"
+    "{sent.hour.zero_pad(2)}:00|{shown}|{sent.luf_khz}|{sent.muf_khz * 85 / 100}|{sent.muf_khz}"
   })
 }
 
-fn sheet_lines(day: Str) -> List<Text> { sheet_rows(day)[1..].map(row => row[1..6].join("|")) }
+fn sheet_lines(day: Str) -> List<Text> { sheet_rows(day)[1..].map(row => row[1..7].join("|")) }
 
-test "each page and sheet agrees with a plain model, as the days go by" (actions: Actions) {
+test "each page and sheet agrees with a plain model, as the days go by" (
+  actions: Actions,
+  is_spread: Bool,
+) {
   set_time_limit(2m)
   days = [yesterday, today, tomorrow]
+  scale = if is_spread { 10 } else { 1 }  // Only spread channels can be 50 kHz apart.
   with_server(() => {
-    var licensed = List<SmallKhz>(), hours_since_yesterday = 24 + 9
+    var licensed = List<Int>(), hours_since_yesterday = 24 + 9
     var forecasts = Map<Int, List<SentHour>>(), planned = Map<Int, List<Text>>()
     for action in actions {
       match action {
         :license(channels) => {
-          expect put_channels(channels.map(khz => Int(khz))).status() == 200
-          licensed = channels
+          licensed = channels.map(khz => scale * khz)
+          expect put_channels(licensed).status() == 200
           for number, hours in forecasts {
             if number >= hours_since_yesterday / 24 {
               planned[number] = model_plan(licensed, hours)
@@ -1121,8 +1236,8 @@ test "each page and sheet agrees with a plain model, as the days go by" (actions
         :forecast(number, luf, muf) => {
           hours = List.filled_by(24, hour => SentHour {
             hour,
-            luf_khz: (luf + hour) % 8,
-            muf_khz: (muf + hour) % 24,
+            luf_khz: (luf + hour) % 8 * scale,
+            muf_khz: (muf + hour) % 24 * scale,
           })
 
           expect upload(days[number], hours.reversed()).status() == 204
@@ -1153,7 +1268,7 @@ test "each page and sheet agrees with a plain model, as the days go by" (actions
 
 test "a reader gets one whole plan while the channels change twice and a forecast arrives" {
   set_time_limit(2m)
-  lists: List<List<SmallKhz>> = [[7, 15], [8, 16], [9, 17]]
+  lists: List<List<Int>> = [[7, 15], [8, 16], [9, 17]]
   forecasts = [steady(2, 10), steady(2, 20)]
   with_server(() => {
     expect put_channels([7, 15]).status() == 200
@@ -1167,7 +1282,7 @@ test "a reader gets one whole plan while the channels change twice and a forecas
     }))
 
     expect replies.map(reply => reply.status()) == [200, 200, 204, 200]
-    seen = csv.rows(replies[3].body, ',')[1..].map(row => row[1..6].join("|"))
+    seen = csv.rows(replies[3].body, ',')[1..].map(row => row[1..7].join("|"))
     expect lists.any(list => forecasts.any(hours => seen == model_plan(list, hours)))
 
     // One list wins whole, and the plan follows it and the new forecast.

@@ -94,11 +94,11 @@ fn day_link(target: Date?, label: Str) -> Html {
 fn plan_section(plan: Plan, now: Moment) -> Html {
   today = time.date(now)
   current_hour: Int? = if plan.day == today { time.time_of_day(now).hour } else { none }
-  rows = plan.hours.map(planned => hour_row(planned, planned.prediction.hour == current_hour))
+  rows = plan.hours.map(planned => hour_row(plan, planned, planned.prediction.hour == current_hour))
 
   notice: Html = if plan.hours.first_where(planned => planned.prediction.hour == current_hour)
       is some(current) {
-    "<p class='notice'>Now, in the {current.start_text()} UTC hour: <strong>{channel_text(current)}</strong></p>"
+    now_notice(plan, current)
   } else if plan.day < today {
     "<p class='notice'>This day has passed. Its channels may no longer be licensed.</p>"
   } else {
@@ -112,6 +112,7 @@ fn plan_section(plan: Plan, now: Moment) -> Html {
       <thead><tr>
         <th scope="col">Hour (UTC)</th>
         <th scope="col">Channel</th>
+        <th scope="col">Alternate</th>
         <th scope="col">Lowest usable (kHz)</th>
         <th scope="col">Target (kHz)</th>
         <th scope="col">Maximum usable (kHz)</th>
@@ -122,13 +123,24 @@ fn plan_section(plan: Plan, now: Moment) -> Html {
     """
 }
 
-fn hour_row(planned: PlannedHour, is_now: Bool) -> Html {
+fn now_notice(plan: Plan, current: PlannedHour) -> Html {
+  label = if current.alternate_khz is none { "" } else { "Alternate: " }
+  """
+    <p class="notice">
+      Now, in the {current.start_text()} UTC hour: <strong>{channel_text(current)}</strong>.
+      {label}<strong>{alternate_text(plan, current)}</strong>.
+    </p>
+    """
+}
+
+fn hour_row(plan: Plan, planned: PlannedHour, is_now: Bool) -> Html {
   window = planned.prediction.window()
   class = if is_now { "now" } else { "" }
   """
     <tr class="{class}">
       <th scope="row">{planned.start_text()}</th>
       <td><strong>{channel_text(planned)}</strong></td>
+      <td>{alternate_text(plan, planned)}</td>
       <td>{window.luf_khz}</td>
       <td>{window.target_khz()}</td>
       <td>{window.muf_khz}</td>
@@ -138,4 +150,8 @@ fn hour_row(planned: PlannedHour, is_now: Bool) -> Html {
 
 fn channel_text(planned: PlannedHour) -> Text {
   if planned.channel_khz is some(khz) { "{khz} kHz" } else { day_plan.no_channel_text }
+}
+
+fn alternate_text(plan: Plan, planned: PlannedHour) -> Text {
+  if planned.alternate_khz is some(khz) { "{khz} kHz" } else { plan.no_alternate_text() }
 }

@@ -9,16 +9,23 @@ import ./choice { Channel }
 import ./database
 import ./day_plan { Forecast, PlannedHour, Prediction }
 
-// The hours are in order.
-pub data Plan { day: Date, built_at: Moment, hours: List<PlannedHour> }
+// The hours are in order. A day that had passed before alternates were introduced has none
+// recorded.
+pub data Plan { day: Date, built_at: Moment, has_alternates: Bool, hours: List<PlannedHour> }
 
 pub fn Plan.built_text(self) -> Text { zone.format("%Y-%m-%d %H:%M:%S", @built_at) }
 
+pub fn Plan.no_alternate_text(self) -> Str {
+  if @has_alternates { "No alternate" } else { "Not recorded" }
+}
+
+data PlanRow is Row { built_at: Moment, has_alternates: Bool }
+
 // Returns none if no forecast has been uploaded for the day.
 pub fn find(edit tx: Tx, day: Date) -> Plan? {
-  built_at = try tx.one<Moment>("select built_at from {access.plans()} where day = {day}")
+  saved = try tx.one<PlanRow>("select * from {access.plans()} where day = {day}")
   hours = tx.all<PlannedHour>("select * from {access.plan_hours()} where day = {day} order by hour")
-  Plan { day, built_at, hours }
+  Plan { day, built_at: saved.built_at, has_alternates: saved.has_alternates, hours }
 }
 
 data DayForecast { day: Date, forecast: Forecast }

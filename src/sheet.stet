@@ -21,7 +21,8 @@ fn download(_: Anyone, edit tx: Tx, day: Day) -> http.Response {
 
   var sheet = csv.Writer.for_people(',')
   sheet.write_row([
-    "Day", "Hour (UTC)", "Channel (kHz)", "LUF (kHz)", "Target (kHz)", "MUF (kHz)", "Built (UTC)",
+    "Day", "Hour (UTC)", "Channel (kHz)", "Alternate (kHz)", "LUF (kHz)", "Target (kHz)",
+    "MUF (kHz)", "Built (UTC)",
   ])
   for planned in plan.hours {
     window = planned.prediction.window()
@@ -29,6 +30,7 @@ fn download(_: Anyone, edit tx: Tx, day: Day) -> http.Response {
       "{day}",
       planned.start_text(),
       if planned.channel_khz is some(khz) { "{khz}" } else { day_plan.no_channel_text },
+      if planned.alternate_khz is some(khz) { "{khz}" } else { plan.no_alternate_text() },
       "{window.luf_khz}",
       "{window.target_khz()}",
       "{window.muf_khz}",

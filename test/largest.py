@@ -1,6 +1,6 @@
 #!/usr/bin/env python3
 """Runs the built server with 1,000 channels and a forecast for every day that it accepts ahead,
-and compares each sheet with a plain model of SPEC.md."""
+and compares each sheet with a plain model of SPEC.md and NOTES.md."""
 import csv
 import datetime
 import io
@@ -46,22 +46,22 @@ def upload(day, hours):
     call("PUT", f"/forecasts/{day}", STATION, {"hours": hours})
 
 
-def expected_channel(channels, luf, muf):
-    """Walks outward from the target, trying the lower side first."""
+def expected_pair(channels, luf, muf):
+    """Ranks the eligible channels by their distance from the target, and the lower of two first."""
     target = muf * 85 // 100
-    for distance in range(muf + 1):
-        for khz in (target - distance, target + distance):
-            if khz in channels and luf <= khz <= muf:
-                return str(khz)
-    return "No eligible channel"
+    ranked = sorted((khz for khz in channels if luf <= khz <= muf), key=lambda khz: (abs(khz - target), khz))
+    if not ranked:
+        return "No eligible channel", "No alternate"
+    first, *others = ranked
+    clear = [khz for khz in others if abs(khz - first) >= 50]
+    return str(first), str((clear or others or ["No alternate"])[0])
 
 
 def check_sheets(channels, forecasts):
-    licensed = set(channels)
     for day, hours in forecasts.items():
         rows = csv.DictReader(io.StringIO(call("GET", f"/plans/{day}/sheet.csv")))
-        expected = [expected_channel(licensed, hour["luf_khz"], hour["muf_khz"]) for hour in hours]
-        assert [row["Channel (kHz)"] for row in rows] == expected, day
+        expected = [expected_pair(channels, hour["luf_khz"], hour["muf_khz"]) for hour in hours]
+        assert [(row["Channel (kHz)"], row["Alternate (kHz)"]) for row in rows] == expected, day
 
 
 def run():
