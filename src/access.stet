@@ -67,6 +67,11 @@ pub fn channels_to_change(_: Coordinator) -> sql.Writable<Channels, sql.Everyone
   Channels.rows()
 }
 
+pub type Closures {}
+Closures is tables.Shared { name = "closure" }
+
+pub fn closures() -> sql.Rows<Closures> { Closures.rows().read_only() }
+
 // package.stet lets only plans.stet reach these two, since it keeps them in step with the channels.
 pub type Plans {}
 Plans is tables.Shared { name = "plan" }

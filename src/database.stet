@@ -9,6 +9,7 @@ const plan_rules: Sql = embed "plan_rules.sql"
 const stale_hour: Sql = embed "stale_hour.sql"
 const check_together: Sql = embed "check_together.sql"
 const alternates: Sql = embed "alternates.sql"
+const closures: Sql = embed "closures.sql"
 
 pub type Migrations {}
 
@@ -60,6 +61,7 @@ pub Migrations is db.Schema {
     ).ignorable(),
     // From here on, the database refuses the plans that an older build makes.
     db.step("fill_alternates", alternates).block_rollback(),
+    db.step("create_closure", closures).block_rollback(),
   ]
 }
 

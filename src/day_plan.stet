@@ -3,8 +3,9 @@ must not panic
 
 import json { Json }
 import sql { Row }
-import time { Hour }
+import time { Date, Hour }
 import ./choice { Channel, Khz, Window }
+import ./closure { Closure, is_open, open_channels }
 
 pub data Prediction { hour: Hour, luf_khz: Khz, muf_khz: Khz }
 pub Prediction is Json
@@ -65,40 +66,72 @@ pub const no_channel_text: Str = "No eligible channel"
 
 pub fn PlannedHour.start_text(self) -> Text { "{@prediction.hour.zero_pad(2)}:00" }
 
-pub fn plan_hours(licensed: [Channel], forecast: Forecast) -> List<PlannedHour> {
-  // Every hour of the forecast is planned, by its own prediction.
+pub fn plan_hours(
+  licensed: [Channel],
+  closures: [Closure],
+  day: Date,
+  forecast: Forecast,
+) -> List<PlannedHour> {
+  // Every hour of the forecast is planned, by its own prediction and the channels that are then
+  // open.
   claim result.size == forecast.size
-  claim every at, given in forecast { result[at] == plan_hour(licensed, given) }
+  claim every at, given in forecast {
+    result[at] == plan_hour(open_channels(licensed, closures, day, given.hour), given)
+  }
 
   // The plan has exactly one line for each hour of the day.
   claim every hour in 0..24 {
     result.count(planned => planned.prediction.hour == hour) == 1
   }
 
-  // No line of the plan names a channel that's unlicensed, or unusable in that line's hour.
+  // No line of the plan names a channel that's unlicensed, or closed or unusable in that line's
+  // hour.
   claim every planned in result {
     every channel: Channel {
       if planned.channel_khz == channel or planned.alternate_khz == channel {
-        licensed.has(channel)
-          and planned.prediction.luf_khz <= channel <= planned.prediction.muf_khz
+        is_eligible(licensed, closures, day, planned.prediction, channel)
       }
     }
   }
 
-  forecast.map(prediction => plan_hour(licensed, prediction))
+  // A line lacks a channel or an alternate only when too few are eligible, and never repeats one.
+  claim every planned in result {
+    every channel: Channel {
+      if is_eligible(licensed, closures, day, planned.prediction, channel) {
+        planned.channel_khz is not none
+          and (planned.channel_khz == channel or planned.alternate_khz is not none)
+          and planned.alternate_khz != planned.channel_khz
+      }
+    }
+  }
+
+  forecast.map(
+    prediction => plan_hour(open_channels(licensed, closures, day, prediction.hour), prediction)
+  )
 }
 
-fn plan_hour(licensed: [Channel], prediction: Prediction) -> PlannedHour {
+spec fn is_eligible(
+  licensed: [Channel],
+  closures: [Closure],
+  day: Date,
+  prediction: Prediction,
+  channel: Channel,
+) -> Bool {
+  is_open(licensed, closures, channel, day.day_number(), prediction.hour)
+    and prediction.luf_khz <= channel <= prediction.muf_khz
+}
+
+fn plan_hour(open: [Channel], prediction: Prediction) -> PlannedHour {
   spec given = Window { luf_khz: prediction.luf_khz, muf_khz: prediction.muf_khz }
-  claim result.prediction == prediction and result.channel_khz == choice.choose(licensed, given)
+  claim result.prediction == prediction and result.channel_khz == choice.choose(open, given)
   claim match result.channel_khz {
-    some(first) => result.alternate_khz == choice.choose_alternate(licensed, given, first)
+    some(first) => result.alternate_khz == choice.choose_alternate(open, given, first)
     none => result.alternate_khz is none
   }
 
   window = prediction.window()
-  first = choice.choose(licensed, window)
+  first = choice.choose(open, window)
     else return PlannedHour { prediction, channel_khz: none, alternate_khz: none }
-  alternate_khz = choice.choose_alternate(licensed, window, first)
+  alternate_khz = choice.choose_alternate(open, window, first)
   PlannedHour { prediction, channel_khz: first, alternate_khz }
 }

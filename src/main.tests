@@ -13,6 +13,7 @@ import server/scenarios {
 }
 import server/test_db
 import ./choice
+import ./closure { Closure }
 import ./day_plan
 import ./plans
 
@@ -869,6 +870,27 @@ test "the database refuses a change of channels that leaves a plan for today or 
   })
 }
 
+test "the database refuses a closure, or the lifting of one, that leaves a plan stale" {
+  with_server(() => {
+    expect put_channels(usual_channels).status() == 200
+    commit([
+      "insert into closure values (default, 7120, '2027-03-02', '2027-03-02', 22, 4, 'Radar')",
+    ])
+    expect upload(day_3, steady(3000, 9000)).status() == 204
+    expect pairs(day_3)[..3] == ["7100/5357", "7100/5357", "7120/5357"]
+
+    stale: List<sql.Statement> = [
+      "delete from closure",
+      "update closure set hours = 5",
+      "insert into closure values (default, 5357, '2027-03-03', null, 6, 1, 'Radar')",
+      "update plan_hour set channel_khz = 7120 where hour = 0",
+    ]
+    for statement in stale {
+      expect rule_broken_by([statement]) == "plan_follows_channels"
+    }
+  })
+}
+
 test "the database lets a plan go stale once midnight UTC has made it a past one" {
   with_server(() => {
     expect put_channels([7100]).status() == 200
@@ -964,19 +986,24 @@ fn stray_writes() -> List<sql.Statement> {
     "update plan_hour set day = day + 1",
     "update plan_hour set channel_khz = 7600, alternate_khz = 7100",
     "delete from plan_hour",
+    "insert into closure values (default, 3600, '2027-03-01', null, 22, 4, 'Radar')",
+    "update closure set hours = 5",
+    "delete from closure",
     "set constraints all immediate",
   ]
 }
 
-// Returns the channels and the plans that the writes would commit, or none if they're refused.
-fn outcome_of(writes: [sql.Statement]) -> (List<choice.Channel>, List<plans.Plan>)? {
+// Returns the channels, the closures and the plans that the writes would commit, or none if they're
+// refused.
+fn outcome_of(writes: [sql.Statement]) -> (List<choice.Channel>, List<Closure>, List<plans.Plan>)? {
   db.transaction(tx => {
     for write in writes { tx.execute(write) }
     tx.execute("set constraints all immediate")
     licensed = tx.all<choice.Channel>("select khz from channel")
+    closures = tx.all<Closure>("select * from closure")
     saved = tx.all<time.Date>("select day from plan").filter_map(day => plans.find(edit tx, day))
     tx.rollback()
-    some((licensed, saved))
+    some((licensed, closures, saved))
   }) catch error.Error {
     cause: :rejected | :duplicate(_) | :foreign_key(_) | :constraint("day"),
     ..,
@@ -996,11 +1023,11 @@ test "whichever three writes another program makes, the plans that it can commit
     for first in writes {
       for second in writes {
         for third in writes {
-          (licensed, saved) = outcome_of([first, second, third]) else continue
+          (licensed, closures, saved) = outcome_of([first, second, third]) else continue
           for plan in saved {
             expect plan.hours.size == 24
             forecast = plan.hours.map(planned => planned.prediction)
-            expect plan.hours == day_plan.plan_hours(licensed, forecast)
+            expect plan.hours == day_plan.plan_hours(licensed, closures, plan.day, forecast)
           }
         }
       }
@@ -1016,11 +1043,21 @@ test "the database accepts just the channels that the proved code chooses, in ev
     ([120, 121, 170, 219, 220], [0, 120, 121, 122, 170, 171, 200, 219, 220, 230, 260]),
   )
 
+  // A channel is left out by withdrawing it, or by closing it.
+  are_others_closed = each(false, true)
+
   with_server(() => with db.Pool = db.new_pool(), db.Db = test_db.of_scene() {
     for subset in 0..32 {
-      licensed = pool.filter(khz => (subset >> (pool.find(khz) else 0)) % 2 == 1)
+      open = pool.filter(khz => (subset >> (pool.find(khz) else 0)) % 2 == 1)
       accepted = db.transaction(tx => {
-        tx.execute("insert into channel select unnest({licensed}::int[])")
+        // Compiling these would take far longer than running them.
+        tx.execute("set local jit = off")
+        listed = if are_others_closed { copy pool } else { copy open }
+        tx.execute("insert into channel select unnest({listed}::int[])")
+        tx.execute("""
+          insert into closure (channel_khz, first_day, start_hour, hours, reason)
+          select khz, '2000-01-01', 0, 24, 'Radar' from channel where khz <> all({open})
+          """)
 
         // There's a day for each window. Its hours try each channel in it, and none, with the
         // expected alternate, and then each alternate with the expected channel.
@@ -1055,9 +1092,9 @@ test "the database accepts just the channels that the proved code chooses, in ev
       for at, row in accepted {
         window = choice.Window { luf_khz: limits[at / 11], muf_khz: limits[at % 11] }
         expect row.prediction.window() == window
-        expect row.channel_khz == choice.choose(licensed, window)
+        expect row.channel_khz == choice.choose(open, window)
         expect row.alternate_khz == match row.channel_khz {
-          some(first) => choice.choose_alternate(licensed, window, first)
+          some(first) => choice.choose_alternate(open, window, first)
           none => none
         }
       }

@@ -6,6 +6,7 @@ import zone
 import server/db { Tx }
 import ./access { Station }
 import ./choice { Channel }
+import ./closure { Closure }
 import ./database
 import ./day_plan { Forecast, PlannedHour, Prediction }
 
@@ -80,6 +81,15 @@ fn licensed_channels(edit tx: Tx) -> List<Channel> {
   tx.all<Channel>("select khz from {access.channels()}")
 }
 
+// Returns every closure that affects any of the days, oldest first, and maybe some that don't.
+pub fn closures_near(edit tx: Tx, days: [Date]) -> List<Closure> {
+  first = days.min_by(day => day.day_number()) else return []
+  tx.all<Closure>("""
+    select * from {access.closures()}
+    where coalesce(last_day, 'infinity') >= {first}::date - 1 and first_day <= any({days}) order by id
+    """)
+}
+
 data HourRow is Row { day: Date, planned: PlannedHour }
 
 fn forecasts_from_today(edit tx: Tx) -> List<DayForecast> {
@@ -119,9 +129,11 @@ fn forecast_in(rows: [HourRow]) -> Forecast {
 // Saves all of the days together. With a trip to the database for each, a change of channels would
 // take long enough to lose to every upload.
 fn build(edit tx: Tx, licensed: [Channel], days: [DayForecast]) {
-  // The rows that it saves are those of each day's plan in turn.
+  // The rows that it saves are those of each day's plan in turn, under the closures that are saved.
   claim before Tx.insert_all<access.PlanHours, sql.Everyone, HourRow>(_, _, saved, _) {
-    saved == days.flat_map(given => rows_for(licensed, given))
+    last closures_near(_, asked) returned found
+      and asked == days.map(given => given.day)
+      and saved == days.flat_map(given => rows_for(licensed, found, given))
   }
 
   claim if succeeds {
@@ -129,7 +141,8 @@ fn build(edit tx: Tx, licensed: [Channel], days: [DayForecast]) {
   }
 
   dates = days.map(given => given.day)
-  rows = days.flat_map(given => rows_for(licensed, given))
+  closures = closures_near(edit tx, dates)
+  rows = days.flat_map(given => rows_for(licensed, closures, given))
 
   // A sheet shows whole seconds, so each build of a day needs a later second than the last.
   tx.execute("""
@@ -142,9 +155,11 @@ fn build(edit tx: Tx, licensed: [Channel], days: [DayForecast]) {
   _ = tx.insert_all(access.plan_hours(), rows)
 }
 
-fn rows_for(licensed: [Channel], given: DayForecast) -> List<HourRow> {
-  // The rows are that day's, and are the plan that those channels and its forecast give.
-  claim result.map(row => row.planned) == day_plan.plan_hours(licensed, given.forecast)
+fn rows_for(licensed: [Channel], closures: [Closure], given: DayForecast) -> List<HourRow> {
+  // The rows are that day's, and are the plan that those channels and closures and its forecast
+  // give.
+  claim result.map(row => row.planned)
+    == day_plan.plan_hours(licensed, closures, given.day, given.forecast)
   claim every row in result { row.day == given.day }
 
   // No hour is left out or saved twice.
@@ -152,5 +167,6 @@ fn rows_for(licensed: [Channel], given: DayForecast) -> List<HourRow> {
     result.count(row => row.planned.prediction.hour == hour) == 1
   }
 
-  day_plan.plan_hours(licensed, given.forecast).map(planned => HourRow { day: given.day, planned })
+  day_plan.plan_hours(licensed, closures, given.day, given.forecast)
+    .map(planned => HourRow { day: given.day, planned })
 }
