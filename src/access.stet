@@ -72,6 +72,10 @@ Closures is tables.Shared { name = "closure" }
 
 pub fn closures() -> sql.Rows<Closures> { Closures.rows().read_only() }
 
+pub fn closures_to_change(_: Coordinator) -> sql.Writable<Closures, sql.Everyone> {
+  Closures.rows()
+}
+
 // package.stet lets only plans.stet reach these two, since it keeps them in step with the channels.
 pub type Plans {}
 Plans is tables.Shared { name = "plan" }

@@ -8,7 +8,11 @@ import ./choice { Channel }
 import ./database { Day }
 
 pub type HourCount = Int where 1 <= it <= 24
-pub type Reason = Text where 1 <= it.char_count() <= 200, "must have 1 to 200 characters"
+
+// Postgres can't store a NUL.
+pub type Reason = Text
+  where 1 <= it.char_count() <= 200 and not it.has('\0'),
+    "must have 1 to 200 characters, and no NUL"
 
 // On each of its days, the channel closes at `start_hour`, and may stay closed past midnight. With
 // no last day, that goes on until the closure is lifted.

@@ -9,6 +9,7 @@ import server/db { Db }
 import server/http
 import ./access
 import ./channels
+import ./closures
 import ./database
 import ./forecasts
 import ./nightly
@@ -16,18 +17,27 @@ import ./pages
 import ./plans
 import ./sheet
 
-// The claims of these functions keep the plans in step with the channels, and no route or job can
-// go around them.
-claim never uses Db.write except [channels.write_channels, plans.build]
+// The claims of these functions keep the plans in step with the channels and the closures, and no
+// route or job can go around them.
+claim never uses Db.write except [channels.write_channels, closures.insert_closure, plans.build]
 claim never uses access.channels_to_change except [channels.write_channels]
 claim never uses channels.write_channels except [channels.replace_channels]
-claim never uses plans.build except [plans.save_forecast, plans.rebuild_from_today, plans.rebuild]
+claim never uses access.closures_to_change except [closures.insert_closure]
+claim never uses closures.insert_closure except [closures.close]
+
+claim never uses plans.build except [
+  plans.save_forecast,
+  plans.rebuild_from_today,
+  plans.rebuild_affected,
+  plans.rebuild,
+]
 
 fn add_routes(edit router: http.Router<Text>, rebuild_hour: Hour) {
-  // Every write is a PUT that replaces a whole value, so it's safe to repeat without a key.
+  // A write is safe to repeat without a key. A second copy of a closure closes no more hours.
   router.ignore_idempotency_keys()
 
   channels.add_routes(edit router)
+  closures.add_routes(edit router)
   forecasts.add_routes(edit router)
   pages.add_routes(edit router)
   sheet.add_routes(edit router)

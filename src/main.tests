@@ -562,6 +562,204 @@ test "the notice for the current hour gives its alternate" {
   })
 }
 
+// ## Closures
+
+// This has plain types, so that a test can send what the server should refuse. As it stands, it's
+// the evening closure that most of these tests make.
+data SentClosure is Json {
+  channel_khz: Int = 7120,
+  first_day: Text = "2027-03-02",
+  last_day: Text?,
+  start_hour: Int = 22,
+  hours: Int = 4,
+  reason: Text = "Broadcaster",
+}
+
+fn evening() -> SentClosure { SentClosure { last_day: tomorrow } }
+
+fn close(sent: SentClosure) -> Reply { coordinator().post("/closures", json.encode(sent)) }
+
+// Returns the new closure's id.
+fn must_close(sent: SentClosure) -> Int {
+  reply = close(sent)
+  expect reply.status() == 201
+  reply.int_at("id")
+}
+
+fn listed_closures() -> Text { anonymous().get("/closures").json_at("closures") }
+
+fn listed_ids() -> List<Int> {
+  reply = anonymous().get("/closures")
+  List.filled_by(reply.int_at("closures.size"), at => reply.int_at("closures.{at}.id"))
+}
+
+// Returns the usual plan's pairs, with another in the given hours.
+fn usual_except(hours: [Int], pair: Text = "7100/5357") -> List<Text> {
+  List.filled_by(24, hour => if hours.has(hour) { copy pair } else { "7120/5357" })
+}
+
+fn all_sheets() -> List<List<List<Text>>> {
+  ([yesterday] + days_from_today).map(day => sheet_rows(day))
+}
+
+test "a closure moves the hours that it covers, and rebuilds no other day" {
+  with_usual_plans(() => {
+    move_clock_to("{today}T10:00:00Z")
+    reply = close(evening())
+    fields = `"channel_khz":7120,"first_day":"2027-03-02","last_day":"2027-03-02","start_hour":22,`
+      + `"hours":4,"reason":"Broadcaster"`
+    expect reply.status() == 201 and reply.body == `{"id":1,` + fields + `,"hours_lost":[]}`
+
+    for _ in 0..2 {
+      expect pairs(tomorrow) == usual_except([22, 23]) and pairs(day_3) == usual_except([0, 1])
+      for day in [tomorrow, day_3] { expect built(day) == "{today} 10:00:00" }
+      for day in [yesterday, today, day_4] {
+        expect pairs(day) == usual_except([]) and built(day).starts_with("{today} 09:00")
+      }
+
+      expect listed_closures() == `[{"id":1,` + fields + `}]`
+      kill()
+      start([])
+    }
+  })
+}
+
+test "a closure with no last day outlasts its license, and holds whatever builds a plan" {
+  with_usual_plans(() => {
+    _ = must_close(SentClosure { channel_khz: 5357, last_day: none, start_hour: 6, hours: 1 })
+    expect not listed_closures().contains("last_day")
+    expect put_channels([3600, 7100, 7120, 10_130]).status() == 200
+    expect listed_ids() == [1]
+    expect put_channels(usual_channels).status() == 200
+    expect upload("2027-04-01", steady(3000, 9000)).status() == 204
+
+    for day in [tomorrow, day_3, day_4, "2027-04-01"] {
+      expect pairs(day) == usual_except([6], "7120/3600")
+    }
+
+    expect pairs(today) == usual_except([])
+    move_clock(13h)
+    expect becomes_true(30s, () => built(tomorrow).starts_with("{today} 22:0"))
+    expect pairs(tomorrow) == usual_except([6], "7120/3600")
+  })
+}
+
+test "a closure's reply gives the hours that lost their last channel, in time order" {
+  with_usual_plans(() => {
+    var hours = steady(3000, 9000)
+    hours[22].luf_khz = 9500
+    hours[23].luf_khz = 7110
+    expect upload(tomorrow, hours).status() == 204
+    expect close(evening()).json_at("hours_lost") == `[{"day":"2027-03-02","hour":23}]`
+    expect pairs(tomorrow)[23] == "No eligible channel/No alternate"
+    expect close(evening()).json_at("hours_lost") == "[]"
+
+    for day in [day_4, today, yesterday] {
+      expect upload(day, steady(7110, 9000).reversed()).status() == 204
+    }
+
+    daily = SentClosure { first_day: yesterday, last_day: none, start_hour: 23, hours: 2 }
+    expect close(daily).json_at("hours_lost")
+      == `[{"day":"2027-03-01","hour":0},{"day":"2027-03-01","hour":23},`
+        + `{"day":"2027-03-04","hour":0},{"day":"2027-03-04","hour":23}]`
+  })
+}
+
+test "yesterday's closure is current while it runs into today, and leaves yesterday's plan alone" {
+  with_usual_plans(() => {
+    record = sheet_rows(yesterday)
+    last_night = SentClosure { first_day: yesterday, last_day: yesterday }
+    expect close(SentClosure { ..copy last_night, hours: 2 }).status() == 400
+    id = must_close(last_night)
+    expect pairs(today) == usual_except([0, 1]) and sheet_rows(yesterday) == record
+
+    move_clock_to("{today}T23:59:59Z")
+    expect listed_ids() == [id]
+    move_clock_to("{tomorrow}T00:00:00Z")
+    expect listed_ids() == [] and close(last_night).status() == 400
+
+    // It still holds for a plan that's built after it has run out.
+    for day in [yesterday, today] { expect upload(day, steady(3000, 9000)).status() == 204 }
+    expect pairs(yesterday) == usual_except([22, 23]) and pairs(today) == usual_except([0, 1])
+  })
+}
+
+test "a bad closure is refused with the reason, and changes nothing" {
+  with_usual_plans(() => {
+    before = all_sheets()
+    bad: List<(SentClosure, Str)> = [
+      (SentClosure { ..evening(), channel_khz: 7121 }, "isn't licensed"),
+      (SentClosure { ..evening(), channel_khz: 0 }, "channel_khz"),
+      (SentClosure { ..evening(), hours: 0 }, "hours"),
+      (SentClosure { ..evening(), hours: 25 }, "hours"),
+      (SentClosure { ..evening(), start_hour: -1 }, "start_hour"),
+      (SentClosure { ..evening(), start_hour: 24 }, "start_hour"),
+      (SentClosure { ..evening(), first_day: "2027-02-29" }, "first_day"),
+      (SentClosure { ..evening(), first_day: "0000-01-01" }, "first_day"),
+      (SentClosure { ..evening(), reason: "" }, "1 to 200 characters"),
+      (SentClosure { ..evening(), reason: "a".repeat(201) }, "1 to 200 characters"),
+      (SentClosure { ..evening(), reason: "a\0" }, "NUL"),
+      (SentClosure { last_day: "" }, "last_day"),
+      (SentClosure { last_day: today }, "last_day before its first_day"),
+      (SentClosure { first_day: "2027-02-01", last_day: "2027-02-27" }, "covers no hour of today"),
+    ]
+    for (sent, why) in bad {
+      reply = close(sent)
+      expect reply.status() == 400 and reply.contains(why)
+    }
+
+    // A misspelled last day mustn't close the channel for good.
+    body = json.encode(evening())
+    for malformed in [`{}`, body.replace("last_day", "lastday"), body.replace(":4,", ":4.5,")] {
+      expect coordinator().post("/closures", malformed).status() == 400
+    }
+
+    expect station().post("/closures", body).status() == 403
+    expect anonymous().post("/closures", body).status() == 401
+    expect all_sheets() == before and listed_closures() == "[]"
+  })
+}
+
+test "a closure can have the longest reason, the whole calendar, a null last day, or no plan yet" {
+  with_usual_plans(() => {
+    reason = "📻".repeat(200)
+    _ = must_close(SentClosure {
+      first_day: "0001-01-01",
+      last_day: "9999-12-31",
+      start_hour: 23,
+      hours: 24,
+      reason,
+    })
+
+    for day in days_from_today { expect pairs(day) == all_day("7100/5357") }
+    expect anonymous().get("/closures").text_at("closures.0.reason") == reason
+
+    before = all_sheets()
+    far_off =
+      json.encode(SentClosure { last_day: "x", first_day: "9999-12-31" }).replace(`"x"`, "null")
+    expect coordinator().post("/closures", far_off).status() == 201
+    expect all_sheets() == before
+  })
+}
+
+test "there can be 200 current closures, even if several race for the last place" {
+  set_time_limit(2m)
+  with_server(() => {
+    expect put_channels(usual_channels).status() == 200
+    var ids: List<Int> = [must_close(SentClosure { first_day: today, last_day: today, hours: 2 })]
+    for _ in 1..199 { ids.push(must_close(evening())) }
+    expect listed_ids() == ids
+
+    expect tasks.map_index(3, _ => close(evening()).status()).sorted() == [201, 400, 400]
+    expect close(evening()).contains("more than 200 current")
+    expect listed_ids().size == 200
+
+    // One that has run out doesn't count.
+    move_clock(24h)
+    expect close(evening()).status() == 201 and close(evening()).status() == 400
+  })
+}
+
 // ## The ends of the ranges
 
 test "the lowest and the highest frequencies are accepted, and shown on the page and the sheet" {

@@ -1,7 +1,8 @@
 // The saved plans. A plan is built in the same transaction as each change to what it depends on, so
 // a reader never sees one that's out of date.
+import json { Json }
 import sql { Row }
-import time { Date }
+import time { Date, Hour }
 import zone
 import server/db { Tx }
 import ./access { Station }
@@ -27,6 +28,19 @@ pub fn find(edit tx: Tx, day: Date) -> Plan? {
   saved = try tx.one<PlanRow>("select * from {access.plans()} where day = {day}")
   hours = tx.all<PlannedHour>("select * from {access.plan_hours()} where day = {day} order by hour")
   Plan { day, built_at: saved.built_at, has_alternates: saved.has_alternates, hours }
+}
+
+pub data DayHour { day: Date, hour: Hour }
+pub DayHour is Json
+pub DayHour is Row
+
+// Returns those of today and later, in time order.
+pub fn hours_without_channel(edit tx: Tx) -> List<DayHour> {
+  today = database.today(edit tx)
+  tx.all<DayHour>("""
+    select day, hour from {access.plan_hours()}
+    where day >= {today} and channel_khz is null order by day, hour
+    """)
 }
 
 data DayForecast { day: Date, forecast: Forecast }
@@ -58,6 +72,22 @@ pub fn rebuild_from_today(edit tx: Tx) {
 
   licensed = licensed_channels(edit tx)
   days = forecasts_from_today(edit tx)
+  build(edit tx, licensed, days)
+}
+
+// Call this when a closure is added or lifted. Every other plan keeps the time of its build.
+pub fn rebuild_affected(edit tx: Tx, closure: Closure) {
+  // Of the days that it finds, it builds just those in which the closure has an hour.
+  claim before build(_, used, days) {
+    (last licensed_channels returned saved and used == saved)
+      and (last forecasts_from_today returned found
+        and days == found.filter(given => closure.affects(given.day)))
+  }
+
+  claim if succeeds { build returned _ }
+
+  licensed = licensed_channels(edit tx)
+  days = forecasts_from_today(edit tx).filter(given => closure.affects(given.day))
   build(edit tx, licensed, days)
 }
 

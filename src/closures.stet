@@ -1,0 +1,85 @@
+// The routes by which the coordinator closes a channel for some hours of each day.
+import error
+import format { Flat }
+import json { Json }
+import sql { Row }
+import time { Date }
+import server/db { Tx }
+import server/http { Anyone, Created }
+import server/row
+import server/verbs { Verbs }
+import ./access { Coordinator }
+import ./closure { Closure }
+import ./database
+import ./plans { DayHour }
+
+pub fn add_routes(edit router: http.Router<Text>) {
+  router.query("GET /closures", list_closures)
+
+  // A closure can rebuild a year of plans, as a change of channels does.
+  router.with(http.Options { cpu: 1s }, group => group.change("POST /closures", close))
+}
+
+const max_current = 200
+
+data SavedClosure is Json { id: Int, closure: Flat<Closure> }
+SavedClosure is Row
+
+data ClosureList is Json { closures: List<SavedClosure> }
+data Closed is Json { saved: Flat<SavedClosure>, hours_lost: List<DayHour> }
+
+fn list_closures(_: Anyone, edit tx: Tx) -> ClosureList {
+  today = database.today(edit tx)
+  ClosureList { closures: current_closures(edit tx, today) }
+}
+
+// The oldest is first.
+fn current_closures(edit tx: Tx, today: Date) -> List<SavedClosure> {
+  tx.all<SavedClosure>("""
+    select * from {access.closures()}
+    where coalesce(last_day, 'infinity') >= {today}::date - 1 order by id
+    """)
+    .filter(saved => saved.closure.value.is_current(today))
+}
+
+fn close(coordinator: Coordinator, edit tx: Tx, new: Closure) -> Created<Closed> {
+  // The plans are rebuilt once the closure has been saved, and a failure isn't hidden.
+  claim if succeeds {
+    after insert_closure(_, _, saved) returned _ { plans.rebuild_affected(_, saved) returned _ }
+  }
+
+  claim if succeeds { insert_closure(closure: new) returned _ }
+
+  check_allowed(edit tx, new)
+  already_empty = Set.of(plans.hours_without_channel(edit tx))
+  id = insert_closure(coordinator, edit tx, new)
+  plans.rebuild_affected(edit tx, new)
+  hours_lost = plans.hours_without_channel(edit tx).filter(hour => not already_empty.has(hour))
+  Created(Closed { saved: Flat(SavedClosure { id, closure: Flat(new) }), hours_lost })
+}
+
+fn check_allowed(edit tx: Tx, new: Closure) {
+  if tx.one<Int>("select khz from {access.channels()} where khz = {new.channel_khz}") is none {
+    fail error.bad_request("that channel isn't licensed")
+  }
+
+  today = database.today(edit tx)
+  if not new.is_current(today) {
+    fail error.bad_request("that closure covers no hour of today or a later day")
+  }
+
+  if current_closures(edit tx, today).size >= max_current {
+    fail error.bad_request("there can't be more than {max_current} current closures")
+  }
+}
+
+// Returns its id.
+fn insert_closure(coordinator: Coordinator, edit tx: Tx, closure: Closure) -> Int {
+  row.required(tx.execute_one<Int>("""
+    insert into {access.closures_to_change(coordinator)}
+      (channel_khz, first_day, last_day, start_hour, hours, reason)
+    values ({closure.channel_khz}, {closure.first_day}, {closure.last_day},
+      {closure.start_hour}, {closure.hours}, {closure.reason})
+    returning id
+    """))
+}
