@@ -1,4 +1,4 @@
-// The routes by which the coordinator closes a channel for some hours of each day.
+// The routes by which the coordinator closes a channel for some hours of each day, and lifts that.
 import error
 import format { Flat }
 import json { Json }
@@ -17,7 +17,10 @@ pub fn add_routes(edit router: http.Router<Text>) {
   router.query("GET /closures", list_closures)
 
   // A closure can rebuild a year of plans, as a change of channels does.
-  router.with(http.Options { cpu: 1s }, group => group.change("POST /closures", close))
+  router.with(http.Options { cpu: 1s }, group => {
+    group.change("POST /closures", close)
+    group.change("DELETE /closures/:id", lift)
+  })
 }
 
 const max_current = 200
@@ -82,4 +85,22 @@ fn insert_closure(coordinator: Coordinator, edit tx: Tx, closure: Closure) -> In
       {closure.start_hour}, {closure.hours}, {closure.reason})
     returning id
     """))
+}
+
+fn lift(coordinator: Coordinator, edit tx: Tx, id: Int) {
+  // The plans are rebuilt once the closure is gone, and a failure isn't hidden.
+  claim if succeeds {
+    after delete_closure returned lifted { plans.rebuild_affected(_, lifted) returned _ }
+  }
+
+  claim if succeeds { delete_closure(id: id) returned _ }
+
+  lifted = delete_closure(coordinator, edit tx, id)
+  plans.rebuild_affected(edit tx, lifted)
+}
+
+fn delete_closure(coordinator: Coordinator, edit tx: Tx, id: Int) -> Closure {
+  tx.execute_one<Closure>(
+    "delete from {access.closures_to_change(coordinator)} where id = {id} returning *"
+  ) else fail error.not_found("there's no such closure, or it has been lifted")
 }

@@ -19,11 +19,18 @@ import ./sheet
 
 // The claims of these functions keep the plans in step with the channels and the closures, and no
 // route or job can go around them.
-claim never uses Db.write except [channels.write_channels, closures.insert_closure, plans.build]
+claim never uses Db.write except [
+  channels.write_channels,
+  closures.insert_closure,
+  closures.delete_closure,
+  plans.build,
+]
+
 claim never uses access.channels_to_change except [channels.write_channels]
 claim never uses channels.write_channels except [channels.replace_channels]
-claim never uses access.closures_to_change except [closures.insert_closure]
+claim never uses access.closures_to_change except [closures.insert_closure, closures.delete_closure]
 claim never uses closures.insert_closure except [closures.close]
+claim never uses closures.delete_closure except [closures.lift]
 
 claim never uses plans.build except [
   plans.save_forecast,
@@ -33,7 +40,8 @@ claim never uses plans.build except [
 ]
 
 fn add_routes(edit router: http.Router<Text>, rebuild_hour: Hour) {
-  // A write is safe to repeat without a key. A second copy of a closure closes no more hours.
+  // A write is safe to repeat without a key. A closure that's sent twice is listed twice, but
+  // closes no more hours.
   router.ignore_idempotency_keys()
 
   channels.add_routes(edit router)

@@ -760,6 +760,57 @@ test "there can be 200 current closures, even if several race for the last place
   })
 }
 
+fn lift(id: Int) -> Reply { coordinator().delete("/closures/{id}") }
+
+test "lifting one of two closures that overlap leaves the other in force" {
+  with_usual_plans(() => {
+    first = must_close(evening())
+    second = must_close(SentClosure { ..evening(), start_hour: 23, hours: 1 })
+
+    move_clock_to("{today}T10:00:00Z")
+    expect lift(first).status() == 204
+    expect pairs(tomorrow) == usual_except([23]) and listed_ids() == [second]
+    for day in [today, day_3, day_4] { expect pairs(day) == usual_except([]) }
+    expect lift(first).status() == 404
+
+    move_clock_to("{today}T11:00:00Z")
+    expect lift(second).status() == 204
+    for day in days_from_today { expect pairs(day) == usual_except([]) }
+    expect days_from_today.map(day => copy built(day)[11..16])
+      == ["09:00", "11:00", "10:00", "09:00"]
+
+    kill()
+    start([])
+    expect listed_ids() == [] and must_close(evening()) > second
+  })
+}
+
+test "lifting leaves a past plan alone, even for a closure that has run out" {
+  with_usual_plans(() => {
+    ids = [must_close(evening()), must_close(SentClosure { ..evening(), start_hour: 6 })]
+    move_clock(48h)
+    record = sheet_rows(tomorrow)
+    expect listed_ids() == [ids[0]]
+    for id in ids { expect lift(id).status() == 204 }
+    expect sheet_rows(tomorrow) == record and pairs(day_3) == usual_except([])
+  })
+}
+
+test "only the coordinator lifts a closure, and only one that's there" {
+  with_usual_plans(() => {
+    id = must_close(evening())
+    before = all_sheets()
+    expect anonymous().delete("/closures/{id}").status() == 401
+    expect station().delete("/closures/{id}").status() == 403
+    for unknown in ["2", "0", "-1", "9223372036854775807", "99999999999999999999", "soon"] {
+      expect coordinator().delete("/closures/{unknown}").status() == 404
+    }
+
+    expect all_sheets() == before and listed_ids() == [id]
+    expect tasks.map_index(2, _ => lift(id).status()).sorted() == [204, 404]
+  })
+}
+
 // ## The ends of the ranges
 
 test "the lowest and the highest frequencies are accepted, and shown on the page and the sheet" {
@@ -900,6 +951,10 @@ test "a newer sheet has a later time, even within a second or if the clock is se
 
 // ## Access to every route
 
+fn endless() -> SentClosure {
+  SentClosure { channel_khz: 3600, first_day: today, last_day: none }
+}
+
 // Returns a method, a path and each kind of body for each route, including any that's added later.
 fn every_request() -> List<(Text, Text, Text)> {
   var requests = List<(Text, Text, Text)>()
@@ -907,10 +962,10 @@ fn every_request() -> List<(Text, Text, Text)> {
     bodies: List<Text> = if method == "GET" {
       [""]
     } else {
-      [channels_body([4000]), forecast_body(steady(0, 5000)), ""]
+      [channels_body([4000]), forecast_body(steady(0, 5000)), json.encode(endless()), ""]
     }
 
-    for path in scenarios.fill_in_path(pattern, [copy today, copy tomorrow, "4000"]) {
+    for path in scenarios.fill_in_path(pattern, [copy today, copy tomorrow, "4000", "1"]) {
       for body in bodies { requests.push((method, path, body)) }
     }
   }
@@ -929,6 +984,7 @@ fn saved_forecasts() -> List<List<Text?>> {
 test "by no route does a stranger change anything, or either writer change the other's data" {
   with_server(() => {
     upload_varied_day(today)
+    expect must_close(endless()) == 1
     (channels, forecasts, sheet) = (listed_channels(), saved_forecasts(), sheet_rows(today))
 
     // The last two have a real token that's cut short, or that has more after it.
@@ -941,14 +997,17 @@ test "by no route does a stranger change anything, or either writer change the o
       _ = call_every_route(stranger)
       expect (listed_channels(), saved_forecasts(), sheet_rows(today))
         == (channels, forecasts, sheet)
+      expect listed_ids() == [1]
     }
 
     _ = call_every_route(coordinator())
     expect listed_channels() == "[4000]" and saved_forecasts() == forecasts
 
     expect put_channels([3600]).status() == 200
+    closures = listed_closures()
     _ = call_every_route(station())
     expect listed_channels() == "[3600]" and saved_forecasts() != forecasts
+    expect listed_closures() == closures
   })
 }
 
@@ -976,6 +1035,7 @@ test "with a year of plans in a database that's 50 ms away, every route answers 
   with_server(() => {
     plan_a_year_on_7100()
     set_peer("sql", :slow(50ms))
+    expect must_close(endless()) == 1
     for client in [coordinator(), station()] {
       for (method, path, body) in every_request() {
         began = Clock.monotonic()
