@@ -64,7 +64,9 @@ pub PlannedHour is Row
 
 pub const no_channel_text: Str = "No eligible channel"
 
-pub fn PlannedHour.start_text(self) -> Text { "{@prediction.hour.zero_pad(2)}:00" }
+pub fn start_text(hour: Hour) -> Text { "{hour.zero_pad(2)}:00" }
+
+pub fn PlannedHour.start_text(self) -> Text { start_text(@prediction.hour) }
 
 pub fn plan_hours(
   licensed: [Channel],

@@ -811,6 +811,56 @@ test "only the coordinator lifts a closure, and only one that's there" {
   })
 }
 
+// Returns each closure on the day's page as its channel, its hours and its reason, which is still
+// HTML.
+fn shown_closures(day: Str) -> List<Text> {
+  items = anonymous().get("/plans/{day}").body.split_text("<li>").list()
+  items[1..].map(item => {
+    parts = [("<strong>", " kHz"), ("(UTC): ", "."), (`<div class="reason">`, "</div>")]
+    parts
+      .map(
+        ((start, end)) => copy (item.cut_text(start).1 else panic("a part is missing")).cut_text(
+          end
+        ).0
+      )
+      .join("|")
+  })
+}
+
+test "a page lists the closures of its own hours, and shows a reason's markup as text" {
+  with_usual_plans(() => {
+    first = must_close(SentClosure { ..evening(), reason: "<b>Radar</b> & noise" })
+    escaped = "&lt;b&gt;Radar&lt;/b&gt; &amp; noise"
+    for _ in 0..2 {
+      expect shown_closures(tomorrow) == ["7120|22:00, 23:00|{escaped}"]
+      expect shown_closures(day_3) == ["7120|00:00, 01:00|{escaped}"]
+      for day in [today, day_4] {
+        expect not anonymous().get("/plans/{day}").contains("Closures")
+      }
+
+      kill()
+      start([])
+    }
+
+    _ = must_close(SentClosure { ..evening(), start_hour: 23, hours: 1, reason: " Two  spaces\n" })
+    expect shown_closures(tomorrow) == ["7120|22:00, 23:00|{escaped}", "7120|23:00| Two  spaces\n"]
+    expect lift(first).status() == 204
+    expect shown_closures(tomorrow) == ["7120|23:00| Two  spaces\n"] and shown_closures(day_3) == []
+  })
+}
+
+test "today's page lists a closure of a withdrawn channel, and a past day's lists none" {
+  with_usual_plans(() => {
+    _ = must_close(SentClosure { first_day: yesterday, last_day: none, start_hour: 23, hours: 2 })
+    expect put_channels([3600]).status() == 200
+    expect shown_closures(today) == ["7120|00:00, 23:00|Broadcaster"]
+    expect anonymous().get("/").contains("Broadcaster") and shown_closures(yesterday) == []
+
+    move_clock(24h)
+    expect shown_closures(today) == []
+  })
+}
+
 // ## The ends of the ranges
 
 test "the lowest and the highest frequencies are accepted, and shown on the page and the sheet" {

@@ -6,6 +6,7 @@ import server/db { Tx }
 import server/http { Anyone }
 import server/page
 import server/verbs { Verbs }
+import ./closure { Closure }
 import ./database { Day }
 import ./day_plan { PlannedHour }
 import ./plans { Plan }
@@ -24,7 +25,18 @@ fn show_day(_: Anyone, edit tx: Tx, day: Day) -> http.Response { respond(edit tx
 
 fn respond(edit tx: Tx, day: Date) -> http.Response {
   match plans.find(edit tx, day) {
-    some(plan) => day_page(200, day, plan_section(plan, database.now(edit tx)))
+    some(plan) => {
+      now = database.now(edit tx)
+
+      // A past plan may have been built under other closures than those that are saved now.
+      closures: List<Closure> = if day < time.date(now) {
+        []
+      } else {
+        plans.closures_near(edit tx, [day])
+      }
+
+      day_page(200, day, "{plan_section(plan, now)}{closures_section(day, closures)}")
+    }
     none => day_page(
       404,
       day,
@@ -145,6 +157,26 @@ fn hour_row(plan: Plan, planned: PlannedHour, is_now: Bool) -> Html {
       <td>{window.target_khz()}</td>
       <td>{window.muf_khz}</td>
     </tr>
+    """
+}
+
+fn closures_section(day: Date, closures: [Closure]) -> Html {
+  items =
+    closures.filter(closure => closure.affects(day)).map(closure => closure_item(day, closure))
+  if items.is_empty() { return "" }
+  "<h2>Closures</h2><ul>{items}</ul>"
+}
+
+fn closure_item(day: Date, closure: Closure) -> Html {
+  starts = List
+    .filled_by(24, hour => hour)
+    .filter(hour => closure.covers(day, hour))
+    .map(hour => day_plan.start_text(hour))
+  """
+    <li>
+      <strong>{closure.channel_khz} kHz</strong> is closed in these hours (UTC): {starts.join(", ")}.
+      <div class="reason">{closure.reason}</div>
+    </li>
     """
 }
 

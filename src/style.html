@@ -8,5 +8,7 @@
   th:first-child { text-align: left; }
   .notice { padding: 0.75rem; border-left: 0.3rem solid #d90; background: #d902; font-size: 1.2rem; }
   tr.now { background: #d903; }
+  h2 { font-size: 1.2rem; }
+  .reason { margin-bottom: 0.5rem; white-space: pre-wrap; overflow-wrap: anywhere; }
   @media print { nav, .download { display: none; } }
 </style>
