@@ -54,15 +54,13 @@ fn close(coordinator: Coordinator, edit tx: Tx, new: Closure) -> Created<Closed>
   claim if succeeds { insert_closure(closure: new) returned _ }
 
   check_allowed(edit tx, new)
-  already_empty = Set.of(plans.hours_without_channel(edit tx))
   id = insert_closure(coordinator, edit tx, new)
-  plans.rebuild_affected(edit tx, new)
-  hours_lost = plans.hours_without_channel(edit tx).filter(hour => not already_empty.has(hour))
+  hours_lost = plans.rebuild_affected(edit tx, new)
   Created(Closed { saved: Flat(SavedClosure { id, closure: Flat(new) }), hours_lost })
 }
 
 fn check_allowed(edit tx: Tx, new: Closure) {
-  if tx.one<Int>("select khz from {access.channels()} where khz = {new.channel_khz}") is none {
+  if not plans.licensed_channels(edit tx).has(new.channel_khz) {
     fail error.bad_request("that channel isn't licensed")
   }
 
@@ -96,7 +94,7 @@ fn lift(coordinator: Coordinator, edit tx: Tx, id: Int) {
   claim if succeeds { delete_closure(id: id) returned _ }
 
   lifted = delete_closure(coordinator, edit tx, id)
-  plans.rebuild_affected(edit tx, lifted)
+  _ = plans.rebuild_affected(edit tx, lifted)
 }
 
 fn delete_closure(coordinator: Coordinator, edit tx: Tx, id: Int) -> Closure {

@@ -1001,8 +1001,8 @@ test "a newer sheet has a later time, even within a second or if the clock is se
 
 // ## Access to every route
 
-fn endless() -> SentClosure {
-  SentClosure { channel_khz: 3600, first_day: today, last_day: none }
+fn endless(channel_khz: Int) -> SentClosure {
+  SentClosure { channel_khz, first_day: today, last_day: none }
 }
 
 // Returns a method, a path and each kind of body for each route, including any that's added later.
@@ -1012,7 +1012,13 @@ fn every_request() -> List<(Text, Text, Text)> {
     bodies: List<Text> = if method == "GET" {
       [""]
     } else {
-      [channels_body([4000]), forecast_body(steady(0, 5000)), json.encode(endless()), ""]
+      [
+        channels_body([4000]),
+        forecast_body(steady(0, 5000)),
+        json.encode(endless(3600)),
+        json.encode(endless(4000)),
+        "",
+      ]
     }
 
     for path in scenarios.fill_in_path(pattern, [copy today, copy tomorrow, "4000", "1"]) {
@@ -1034,7 +1040,7 @@ fn saved_forecasts() -> List<List<Text?>> {
 test "by no route does a stranger change anything, or either writer change the other's data" {
   with_server(() => {
     upload_varied_day(today)
-    expect must_close(endless()) == 1
+    expect must_close(endless(3600)) == 1
     (channels, forecasts, sheet) = (listed_channels(), saved_forecasts(), sheet_rows(today))
 
     // The last two have a real token that's cut short, or that has more after it.
@@ -1085,7 +1091,7 @@ test "with a year of plans in a database that's 50 ms away, every route answers 
   with_server(() => {
     plan_a_year_on_7100()
     set_peer("sql", :slow(50ms))
-    expect must_close(endless()) == 1
+    expect must_close(endless(3600)) == 1
     for client in [coordinator(), station()] {
       for (method, path, body) in every_request() {
         began = Clock.monotonic()
@@ -1094,7 +1100,7 @@ test "with a year of plans in a database that's 50 ms away, every route answers 
       }
     }
 
-    expect listed_channels() == "[4000]"
+    expect listed_channels() == "[4000]" and listed_ids() == [2]
   })
 }
 
@@ -1526,7 +1532,24 @@ test "at REBUILD_HOUR, a next day with no forecast is logged, and gets no plan" 
 type SmallKhz = Int where 1 <= it <= 20
 type FewChannels = List<SmallKhz> where it.size <= 6
 type DayNumber = Int where 0 <= it <= 2  // Yesterday, today or tomorrow, as the scene begins.
-type Action = license(FewChannels) | forecast(DayNumber, SmallKhz, SmallKhz) | skip_8_hours | crash
+type Position = Int where 0 <= it <= 5   // This picks from a list, going around if it's shorter.
+
+data Spell {
+  channel: Position,
+  first: DayNumber,
+  last: DayNumber?,
+  start_hour: time.Hour,
+  hours: closure.HourCount,
+}
+
+type Action =
+  | license(FewChannels)
+  | forecast(DayNumber, SmallKhz, SmallKhz)
+  | close(Spell)
+  | lift(Position)
+  | skip_8_hours
+  | crash
+
 type Actions = List<Action> where it.size <= 10
 
 // The model is written from SPEC.md and the tickets alone.
@@ -1541,13 +1564,34 @@ fn model_choice(sent: SentHour, is_allowed: fn(Int) -> Bool) -> Int? {
   best
 }
 
+// It lists every hour that's closed, counted from the start of yesterday.
+data ModelClosure { id: Int, khz: Int, closed: List<Int> }
+
+fn model_hours(spell: Spell) -> List<Int> {
+  var closed = List<Int>()
+  last: Int = spell.last.map(day => Int(day)) else 9  // No scene lasts that long.
+  for day in Int(spell.first)..=last {
+    for after in 0..spell.hours { closed.push(24 * day + spell.start_hour + after) }
+  }
+
+  closed
+}
+
 // Each line has the hour, the channel, the alternate, the LUF, the target and the MUF.
-fn model_plan(licensed: [Int], hours: [SentHour]) -> List<Text> {
+fn model_plan(
+  licensed: [Int],
+  hours: [SentHour],
+  closures: [ModelClosure] = [],
+  day: Int = 0,
+) -> List<Text> {
   hours.map(sent => {
+    open = licensed.filter(
+      khz => not closures.any(made => made.khz == khz and made.closed.has(24 * day + sent.hour))
+    )
     var shown = "No eligible channel|No alternate"
-    if model_choice(sent, khz => licensed.has(khz)) is some(first) {
-      second = model_choice(sent, khz => licensed.has(khz) and (khz - first).abs() >= 50)
-        else model_choice(sent, khz => licensed.has(khz) and khz != first)
+    if model_choice(sent, khz => open.has(khz)) is some(first) {
+      second = model_choice(sent, khz => open.has(khz) and (khz - first).abs() >= 50)
+        else model_choice(sent, khz => open.has(khz) and khz != first)
       shown = "{first}|{second.map(khz => "{khz}") else "No alternate"}"
     }
 
@@ -1557,56 +1601,136 @@ fn model_plan(licensed: [Int], hours: [SentHour]) -> List<Text> {
 
 fn sheet_lines(day: Str) -> List<Text> { sheet_rows(day)[1..].map(row => row[1..7].join("|")) }
 
+const model_days: List<Str> = [yesterday, today, tomorrow]
+
+// The maps are keyed by a day's position in model_days.
+data Model {
+  scale: Int,
+  hours_since_yesterday: Int = 24 + 9,
+  licensed: List<Int> = [],
+  closures: List<ModelClosure> = [],
+  forecasts: Map<Int, List<SentHour>> = Map(),
+  planned: Map<Int, List<Text>> = Map(),
+}
+
+fn Model.today(self) -> Int { @hours_since_yesterday / 24 }
+
+fn Model.is_current(self, closed: [Int]) -> Bool { closed.any(hour => hour / 24 >= @today()) }
+
+// The model plans every day afresh, so a day that the server should have rebuilt and didn't shows.
+fn Model.replan(edit self) {
+  for number, hours in copy @forecasts {
+    if number >= @today() {
+      @planned[number] = model_plan(@licensed, hours, @closures, number)
+    }
+  }
+}
+
+// Does the action to both the server and the model.
+fn Model.act(edit self, action: Action) {
+  match action {
+    :license(channels) => {
+      @licensed = channels.map(khz => @scale * khz)
+      expect put_channels(@licensed).status() == 200
+    }
+    :forecast(number, luf, muf) => {
+      hours = List.filled_by(24, hour => SentHour {
+        hour,
+        luf_khz: (luf + hour) % 8 * @scale,
+        muf_khz: (muf + hour) % 24 * @scale,
+      })
+
+      expect upload(model_days[number], hours.reversed()).status() == 204
+      @planned[number] = model_plan(@licensed, hours, @closures, number)
+      @forecasts[number] = hours
+    }
+    :close(spell) => @close(spell)
+    :lift(position) => if not @closures.is_empty() {
+      expect lift(@closures.remove(position % @closures.size).id).status() == 204
+    }
+    :skip_8_hours => {
+      move_clock(8h)
+      @hours_since_yesterday += 8
+    }
+    :crash => {
+      kill()
+      start([])
+    }
+  }
+
+  @replan()
+}
+
+fn Model.close(edit self, spell: Spell) {
+  khz = if @licensed.is_empty() { 1 } else { @licensed[spell.channel % @licensed.size] }
+  reply = close(SentClosure {
+    channel_khz: khz,
+    first_day: model_days[spell.first],
+    last_day: spell.last.map(day => copy model_days[day]),
+    start_hour: spell.start_hour,
+    hours: spell.hours,
+  })
+
+  closed = model_hours(spell)
+  is_allowed = @licensed.has(khz) and @is_current(closed)
+  expect reply.status() == if is_allowed { 201 } else { 400 }
+  if not is_allowed { return }
+
+  before = copy @planned
+  @closures.push(ModelClosure { id: reply.int_at("id"), khz, closed })
+  @replan()
+
+  var lost = List<Text>()
+  for number, day in model_days {
+    for hour, line in @planned.get(number) else continue {
+      if line.contains("No eligible") and not before[number][hour].contains("No eligible") {
+        lost.push(json.object().put("day", day).put("hour", hour).finish())
+      }
+    }
+  }
+
+  expect reply.json_at("hours_lost") == "[{lost.join(",")}]"
+}
+
+fn Model.compare(self) {
+  expect listed_ids() == @closures.filter(made => @is_current(made.closed)).map(made => made.id)
+  for number, day in model_days {
+    if @planned.get(number) is some(lines) {
+      expect sheet_lines(day) == lines
+      expect page_rows("/plans/{day}").map(row => row.join("|").replace(" kHz", "")) == lines
+      expect shown_closures(day) == @closures.filter_map(made => {
+        starts = made.closed
+          .filter(hour => hour / 24 == number)
+          .map(hour => "{(hour % 24).zero_pad(2)}:00")
+        if starts.is_empty() or number < @today() { return none }
+        some("{made.khz}|{starts.join(", ")}|Broadcaster")
+      })
+    } else {
+      expect anonymous().get("/plans/{day}").status() == 404
+    }
+  }
+}
+
 test "each page and sheet agrees with a plain model, as the days go by" (
   actions: Actions,
   is_spread: Bool,
+  is_stocked: Bool,
 ) {
   set_time_limit(2m)
-  days = [yesterday, today, tomorrow]
-  scale = if is_spread { 10 } else { 1 }  // Only spread channels can be 50 kHz apart.
+
+  // Few runs would otherwise have both channels and a plan for a closure to change.
+  stock: List<Action> = if is_stocked {
+    [:license([4, 9, 12, 14]), :forecast(1, 3, 9), :forecast(2, 1, 17)]
+  } else {
+    []
+  }
+
   with_server(() => {
-    var licensed = List<Int>(), hours_since_yesterday = 24 + 9
-    var forecasts = Map<Int, List<SentHour>>(), planned = Map<Int, List<Text>>()
-    for action in actions {
-      match action {
-        :license(channels) => {
-          licensed = channels.map(khz => scale * khz)
-          expect put_channels(licensed).status() == 200
-          for number, hours in forecasts {
-            if number >= hours_since_yesterday / 24 {
-              planned[number] = model_plan(licensed, hours)
-            }
-          }
-        }
-        :forecast(number, luf, muf) => {
-          hours = List.filled_by(24, hour => SentHour {
-            hour,
-            luf_khz: (luf + hour) % 8 * scale,
-            muf_khz: (muf + hour) % 24 * scale,
-          })
-
-          expect upload(days[number], hours.reversed()).status() == 204
-          planned[number] = model_plan(licensed, hours)
-          forecasts[number] = hours
-        }
-        :skip_8_hours => {
-          move_clock(8h)
-          hours_since_yesterday += 8
-        }
-        :crash => {
-          kill()
-          start([])
-        }
-      }
-
-      for number, day in days {
-        if planned.get(number) is some(lines) {
-          expect sheet_lines(day) == lines
-          expect page_rows("/plans/{day}").map(row => row.join("|").replace(" kHz", "")) == lines
-        } else {
-          expect anonymous().get("/plans/{day}").status() == 404
-        }
-      }
+    // Only spread channels can be 50 kHz apart.
+    var model = Model { scale: if is_spread { 10 } else { 1 } }
+    for action in stock + actions {
+      model.act(action)
+      model.compare()
     }
   })
 }
@@ -1635,5 +1759,66 @@ test "a reader gets one whole plan while the channels change twice and a forecas
     expect listed == "[8,16]" or listed == "[9,17]"
     expect sheet_lines(today)
       == model_plan(lists[if listed == "[8,16]" { 1 } else { 2 }], forecasts[1])
+  })
+}
+
+test "a closure, a lifting, an upload and a change of channels can all happen at once" {
+  set_time_limit(2m)
+  with_server(() => {
+    expect put_channels(usual_channels).status() == 200
+    expect upload(tomorrow, steady(3000, 9000)).status() == 204
+    id = must_close(SentClosure { ..evening(), start_hour: 6 })
+
+    replies = simulate(only: [], () => tasks.map_index(4, caller => match caller {
+      0 => close(evening())
+      1 => lift(id)
+      2 => upload(day_3, steady(3000, 9000))
+      else => put_channels(usual_channels + [7090])
+    }))
+
+    expect replies.map(reply => reply.status()) == [201, 204, 204, 200]
+    expect pairs(tomorrow) == usual_except([22, 23]) and pairs(day_3) == usual_except([0, 1])
+    expect listed_ids() == [replies[0].int_at("id")]
+  })
+}
+
+test "whatever fails, a closure is saved or lifted along with its plans, and at most once" {
+  set_time_limit(5m)
+  is_lifting = each(false, true)
+  with_server(() => {
+    expect put_channels(usual_channels).status() == 200
+    expect upload(tomorrow, steady(3000, 9000)).status() == 204
+    if is_lifting { expect must_close(evening()) == 1 }
+    reply = simulate(() => if is_lifting { lift(1) } else { close(evening()) })
+
+    // A write whose client was cut off may still be running, so one statement reads everything.
+    saved = test_db.rows("""
+      select concat((select count(*) from closure), array(select hour from plan_hour where channel_khz <> 7120 order by hour))
+      """)[0][0]
+      else panic("concat is never null")
+    expect saved == `0{}` or saved == `1{22,23}`
+    if reply.end is :status(201) { expect saved == `1{22,23}` }
+    if reply.end is :status(204) { expect saved == `0{}` }
+  })
+}
+
+test "a year's closure is made and lifted in a distant database, while the station uploads" {
+  set_time_limit(2m)
+  with_server(() => {
+    plan_a_year_on_7100()
+    set_peer("sql", :slow(10ms))
+    _ = tasks.map_index(2, caller => if caller == 0 {
+      id = must_close(endless(7100))
+      _ = must_close(SentClosure { ..endless(7100), start_hour: 0, hours: 1 })
+      expect lift(id).status() == 204
+    } else {
+      for date in 10..=30 {
+        expect upload("2028-01-{date}", steady(2000, 9500)).status() == 204
+        wait(1s)
+      }
+    })
+
+    expect test_db.rows("select distinct concat(hour = 0, channel_khz) from plan_hour order by 1")
+      == [[some("f7100")], [some("t3600")]]
   })
 }

@@ -30,19 +30,6 @@ pub fn find(edit tx: Tx, day: Date) -> Plan? {
   Plan { day, built_at: saved.built_at, has_alternates: saved.has_alternates, hours }
 }
 
-pub data DayHour { day: Date, hour: Hour }
-pub DayHour is Json
-pub DayHour is Row
-
-// Returns those of today and later, in time order.
-pub fn hours_without_channel(edit tx: Tx) -> List<DayHour> {
-  today = database.today(edit tx)
-  tx.all<DayHour>("""
-    select day, hour from {access.plan_hours()}
-    where day >= {today} and channel_khz is null order by day, hour
-    """)
-}
-
 data DayForecast { day: Date, forecast: Forecast }
 
 // Replaces any earlier forecast for the day.
@@ -57,7 +44,7 @@ pub fn save_forecast(_: Station, edit tx: Tx, day: Date, forecast: Forecast) {
   claim if succeeds { build returned _ }
 
   licensed = licensed_channels(edit tx)
-  build(edit tx, licensed, [DayForecast { day, forecast }])
+  _ = build(edit tx, licensed, [DayForecast { day, forecast }])
 }
 
 // Call this when the channels change. A past day keeps the plan that it had.
@@ -72,23 +59,37 @@ pub fn rebuild_from_today(edit tx: Tx) {
 
   licensed = licensed_channels(edit tx)
   days = forecasts_from_today(edit tx)
-  build(edit tx, licensed, days)
+  _ = build(edit tx, licensed, days)
 }
 
+pub data DayHour { day: Date, hour: Hour }
+pub DayHour is Json
+
 // Call this when a closure is added or lifted. Every other plan keeps the time of its build.
-pub fn rebuild_affected(edit tx: Tx, closure: Closure) {
+// Returns the hours that had a channel and now have none.
+pub fn rebuild_affected(edit tx: Tx, closure: Closure) -> List<DayHour> {
   // Of the days that it finds, it builds just those in which the closure has an hour.
   claim before build(_, used, days) {
     (last licensed_channels returned saved and used == saved)
-      and (last forecasts_from_today returned found
-        and days == found.filter(given => closure.affects(given.day)))
+      and (last hours_from_today returned found
+        and days == forecasts_by_day(found.filter(row => closure.affects(row.day))))
   }
 
   claim if succeeds { build returned _ }
 
   licensed = licensed_channels(edit tx)
-  days = forecasts_from_today(edit tx).filter(given => closure.affects(given.day))
-  build(edit tx, licensed, days)
+  earlier = hours_from_today(edit tx).filter(row => closure.affects(row.day))
+  rebuilt = build(edit tx, licensed, forecasts_by_day(earlier))
+  hours_lost(earlier, rebuilt)
+}
+
+fn hours_lost(earlier: [HourRow], rebuilt: [HourRow]) -> List<DayHour> {
+  had_channel =
+    Set.of(earlier.filter(row => row.planned.channel_khz is not none).map(row => row.time()))
+  rebuilt
+    .filter(row => row.planned.channel_khz is none and had_channel.has(row.time()))
+    .map(row => row.time())
+    .sorted_by(lost => (lost.day.day_number(), lost.hour))
 }
 
 // Plans a day again from its saved forecast, which it has to have.
@@ -104,10 +105,10 @@ pub fn rebuild(edit tx: Tx, day: Date) {
 
   licensed = licensed_channels(edit tx)
   forecast = saved_forecast(edit tx, day)
-  build(edit tx, licensed, [DayForecast { day, forecast }])
+  _ = build(edit tx, licensed, [DayForecast { day, forecast }])
 }
 
-fn licensed_channels(edit tx: Tx) -> List<Channel> {
+pub fn licensed_channels(edit tx: Tx) -> List<Channel> {
   tx.all<Channel>("select khz from {access.channels()}")
 }
 
@@ -121,6 +122,8 @@ pub fn closures_near(edit tx: Tx, days: [Date]) -> List<Closure> {
 }
 
 data HourRow is Row { day: Date, planned: PlannedHour }
+
+fn HourRow.time(self) -> DayHour { DayHour { day: @day, hour: @planned.prediction.hour } }
 
 fn forecasts_from_today(edit tx: Tx) -> List<DayForecast> {
   claim if succeeds {
@@ -157,8 +160,8 @@ fn forecast_in(rows: [HourRow]) -> Forecast {
 }
 
 // Saves all of the days together. With a trip to the database for each, a change of channels would
-// take long enough to lose to every upload.
-fn build(edit tx: Tx, licensed: [Channel], days: [DayForecast]) {
+// take long enough to lose to every upload. Returns the rows that it saved.
+fn build(edit tx: Tx, licensed: [Channel], days: [DayForecast]) -> List<HourRow> {
   // The rows that it saves are those of each day's plan in turn, under the closures that are saved.
   claim before Tx.insert_all<access.PlanHours, sql.Everyone, HourRow>(_, _, saved, _) {
     last closures_near(_, asked) returned found
@@ -183,6 +186,7 @@ fn build(edit tx: Tx, licensed: [Channel], days: [DayForecast]) {
     """)
   tx.execute("delete from {access.plan_hours()} where day = any({dates})")
   _ = tx.insert_all(access.plan_hours(), rows)
+  rows
 }
 
 fn rows_for(licensed: [Channel], closures: [Closure], given: DayForecast) -> List<HourRow> {
