@@ -98,9 +98,8 @@ pub fn open_channels(
   day: Date,
   hour: Hour,
 ) -> List<Channel> {
-  claim every channel: Channel {
-    result.has(channel) == is_open(licensed, closures, channel, day.day_number(), hour)
-  }
+  claim result
+    == licensed.filter(channel => is_open(licensed, closures, channel, day.day_number(), hour))
 
   closed = Set.of(
     closures.filter(closure => closure.covers(day, hour)).map(closure => closure.channel_khz)

@@ -52,6 +52,7 @@ fn close(coordinator: Coordinator, edit tx: Tx, new: Closure) -> Created<Closed>
   }
 
   claim if succeeds { insert_closure(closure: new) returned _ }
+  claim before insert_closure(_, _, saved) { check_allowed(_, saved) returned _ }
 
   check_allowed(edit tx, new)
   id = insert_closure(coordinator, edit tx, new)
@@ -60,6 +61,12 @@ fn close(coordinator: Coordinator, edit tx: Tx, new: Closure) -> Created<Closed>
 }
 
 fn check_allowed(edit tx: Tx, new: Closure) {
+  claim if succeeds {
+    (last plans.licensed_channels returned licensed and licensed.has(new.channel_khz))
+      and (last database.today returned day and new.is_current(day))
+      and (last current_closures returned current and current.size < 200)
+  }
+
   if not plans.licensed_channels(edit tx).has(new.channel_khz) {
     fail error.bad_request("that channel isn't licensed")
   }

@@ -112,6 +112,46 @@ pub fn plan_hours(
   )
 }
 
+// Adding or lifting a closure only rebuilds the days that it affects, which is enough because it
+// makes no difference to any other.
+pub proof fn other_days_stay(
+  licensed: [Channel],
+  with_it: [Closure],
+  without: [Closure],
+  changed: Closure,
+  day: Date,
+  forecast: Forecast,
+) {
+  require every other: Closure { other == changed or with_it.has(other) == without.has(other) }
+  require not changed.affects(day)
+  claim plan_hours(licensed, with_it, day, forecast) == plan_hours(licensed, without, day, forecast)
+
+  prove every given in forecast {
+    open_channels(licensed, with_it, day, given.hour)
+      == open_channels(licensed, without, day, given.hour)
+  } by {
+    same_channels_open(licensed, with_it, without, changed, day, given.hour)
+  }
+}
+
+proof fn same_channels_open(
+  licensed: [Channel],
+  with_it: [Closure],
+  without: [Closure],
+  changed: Closure,
+  day: Date,
+  hour: Hour,
+) {
+  require every other: Closure { other == changed or with_it.has(other) == without.has(other) }
+  require not changed.covers(day, hour)
+  claim open_channels(licensed, with_it, day, hour) == open_channels(licensed, without, day, hour)
+
+  prove every channel in licensed {
+    is_open(licensed, with_it, channel, day.day_number(), hour)
+      == is_open(licensed, without, channel, day.day_number(), hour)
+  }
+}
+
 spec fn is_eligible(
   licensed: [Channel],
   closures: [Closure],

@@ -84,6 +84,21 @@ pub fn rebuild_affected(edit tx: Tx, closure: Closure) -> List<DayHour> {
 }
 
 fn hours_lost(earlier: [HourRow], rebuilt: [HourRow]) -> List<DayHour> {
+  // It lists an hour if that had a channel and now has none, and only then.
+  claim every lost: DayHour {
+    result.has(lost)
+      == (earlier.any(
+        row => row.day == lost.day
+          and row.planned.prediction.hour == lost.hour
+          and row.planned.channel_khz is not none
+      )
+        and rebuilt.any(
+          row => row.day == lost.day
+            and row.planned.prediction.hour == lost.hour
+            and row.planned.channel_khz is none
+        ))
+  }
+
   had_channel =
     Set.of(earlier.filter(row => row.planned.channel_khz is not none).map(row => row.time()))
   rebuilt
