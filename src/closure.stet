@@ -61,7 +61,6 @@ pub fn Closure.covers(self, day: Date, hour: Hour) -> Bool {
 pub fn Closure.affects(self, day: Date) -> Bool {
   claim result == any hour in 0..24 { is_closed_at(self, day.day_number(), hour) }
 
-  proof closed_on(self, day.day_number())
   @first_day.day_number() <= day.day_number() and @is_current(day)
 }
 
