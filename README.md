@@ -2,11 +2,14 @@
 
 An HTTP service on Postgres that picks a shortwave channel for each hour of an emergency net's day:
 the licensed channel nearest 85 percent of the path's maximum usable frequency (MUF), among those
-from its lowest usable frequency (LUF) up to the MUF. Members read the plan as a web page, and net
-control prints it as a CSV sheet. Frequencies are whole kilohertz, and days and hours are UTC.
+from its lowest usable frequency (LUF) up to the MUF. Each hour also has an alternate, for when its
+channel is jammed, and the coordinator can close a channel for some hours of each day. Members read
+the plan as a web page, and net control prints it as a CSV sheet. Frequencies are whole kilohertz, and
+days and hours are UTC.
 
-A day's plan is built when its forecast is uploaded, and again when the channels change. The next
-day's is also rebuilt every night. NOTES.md has the finer rules.
+A day's plan is built when its forecast is uploaded, and again when the channels change or a closure
+of any of its hours is made or lifted. The next day's is also rebuilt every night. NOTES.md has the
+finer rules.
 
 ## Running it
 It needs Postgres 14 or later. This builds it, and serves it at http://127.0.0.1:8080 on a
@@ -26,6 +29,12 @@ Once it prints `ready`, enter the channels, upload a forecast for today, and rea
       --json "{\"hours\": [$hours]}"
     curl 127.0.0.1:8080/plans/$today/sheet.csv
 
+This closes 7100 kHz from 22:00 to 02:00 each night until it's lifted, or up to a `last_day` if you
+add one. The reply has the closure's `id`, and the `hours_lost` that it leaves with no channel.
+
+    curl 127.0.0.1:8080/closures -H "Authorization: Bearer $COORDINATOR_TOKEN" --json \
+      '{"channel_khz": 7100, "first_day": "'$today'", "start_hour": 22, "hours": 4, "reason": "Broadcaster"}'
+
 | Route | Who | What it does |
 |-|-|-|
 | `GET /` | Anyone | Today's plan, as a web page |
@@ -33,6 +42,9 @@ Once it prints `ready`, enter the channels, upload a forecast for today, and rea
 | `GET /plans/DAY/sheet.csv` | Anyone | The same plan as a CSV sheet |
 | `GET /channels` | Anyone | Lists the licensed channels |
 | `PUT /channels` | The coordinator | Replaces the whole list |
+| `GET /closures` | Anyone | Lists the current closures, oldest first |
+| `POST /closures` | The coordinator | Closes a channel for some hours of each day |
+| `DELETE /closures/ID` | The coordinator | Lifts a closure |
 | `PUT /forecasts/DAY` | The station | Replaces the day's 24 predictions |
 | `GET /healthz` | Anyone | Says whether the server is up. It doesn't check the database |
 
@@ -46,21 +58,35 @@ Once it prints `ready`, enter the channels, upload a forecast for today, and rea
 
 It speaks plain HTTP, so put it behind a proxy with TLS before the tokens cross a network.
 
+The first start of a version with alternates adds them to the plans for today and later. Stop any
+earlier version first, since Postgres then refuses its plans. It won't start on that database again.
+
 ## What's proved, and what's tested
-**Proved of planning,** for any list of channels and any forecast that the code is given:
+**Proved of planning,** for any channels, closures and forecast that the code is given:
 - The target is 85 percent of the MUF, rounded down.
-- A chosen channel is on the list, and is never below its hour's LUF or above its MUF.
-- No eligible channel is nearer the target, and a tie goes to the lower frequency.
-- An hour has no channel only if none is eligible.
+- A chosen channel, first or alternate, is on the list, isn't closed in its hour, and is never below
+  that hour's LUF or above its MUF.
+- No eligible channel is nearer the target than the first, and a tie goes to the lower frequency.
+- The alternate is never the first channel. It's the best, by the same rule, of the eligible ones at
+  least 50 kHz from the first, or of all the other eligible ones if there's none of those.
+- An hour has no channel only if none is eligible, and no alternate only if fewer than two are.
+- A closure covers just the hours that run from its start on each of its days, past midnight too. It's
+  current just when one of those is today or later.
+- A closure makes no difference to the plan of a day in which it covers no hour.
 - The check on a forecast's hours passes if it has each of the 24 once, and only then.
 - A plan has each of the 24 hours once, and each is planned by its own prediction.
 
 **Proved of saving,** for every route and job, including any that's added later:
-- The app writes its tables in just two places: where it replaces the channels, and where it saves
-  plans.
+- Apart from migrations, the app writes its tables in just four places: where it replaces the
+  channels, adds a closure, lifts one, and saves plans.
 - A change of channels only succeeds if it goes on to rebuild every plan that it finds for today and
   later, each from the channels that it then reads and that day's saved forecast.
-- The rows that are sent to be saved for a day are its plan, with each of the 24 hours once.
+- Closing or lifting only succeeds if it goes on to rebuild, in the same way, just those of them in
+  which the closure covers an hour.
+- A closure is only saved if it's current, its channel is among those that are read, and fewer than
+  200 current ones are found.
+- The rows that are sent to be saved for a day are its plan, under the closures that are then read,
+  with each of the 24 hours once.
 
 These proofs stop at the database. They know which calls are made, in what order and with what
 values, but not what a SQL statement finds or changes. The checks below cover that.
@@ -70,27 +96,33 @@ and nobody else, and likewise for the station. Telling who a token belongs to is
 
 **Checked at run time.** A request's numbers and hours are checked as it's read. Postgres refuses to
 commit any of these, whether it comes from the server or from another program:
-- A channel outside its hour's LUF and MUF.
+- A channel or an alternate outside its hour's LUF and MUF.
 - A plan that lacks an hour, or has one twice.
-- A write to a plan that leaves it different from what the saved channels and its forecast give.
-- A change of channels that leaves today's plan, or a later one, different from what they give.
+- A write to a plan that leaves it different from what the saved channels and closures and its
+  forecast give.
+- A change of channels or closures that leaves today's plan, or a later one, different from what they give.
 
-Another program can get past the last three by `truncate`, by turning the checks off, or by racing
-with a write in a transaction that isn't serializable. Sending the channels again mends a stale plan
-for today or later.
+Editing the database by hand isn't supported. Another program can get past the last three by
+`truncate`, by turning the checks off, or by racing with a write in a transaction that isn't
+serializable. Sending the channels again mends a stale plan for today or later.
 
 **Only tested:**
-- What's saved is the list or the forecast that was sent, and valid requests are accepted, up to the
-  ends of each range.
+- What's saved is the list, the forecast or the closure that was sent, and valid requests are
+  accepted, up to the ends of each range.
+- A build finds every closure of its days, and none that's lifted, so lifting one puts the plans back.
+- The list of closures, their ids, and the `hours_lost` in a reply.
+- The upgrade gives alternates to today's and later plans, and "Not recorded" to past ones.
 - What's saved stays right when writes race or the server crashes, and a reader gets one whole plan.
-- A change of channels gets through while the station uploads, even with a year of plans in a distant
-  database. Several changes at once amid constant uploads can still get a 503, which saves nothing.
-- A change of channels leaves past plans alone, and a day becomes past at midnight UTC.
-- The page and the sheet show the saved plan. Today's page marks the current hour, and each page
-  asks the browser to reload it once a minute, even while the database is down. The tests read the
-  HTML, and don't run a browser.
+- A change of channels or closures gets through while the station uploads, even with a year of plans
+  in a distant database. Several changes at once amid constant uploads can still get a 503, which saves
+  nothing. At the largest size a change takes about 1 s. It takes about 3 s if the 200 channels nearest
+  the target are closed all year, and then even one change may lose to constant uploads.
+- A change of channels or closures leaves past plans alone, and a day becomes past at midnight UTC.
+- The page and the sheet show the saved plan, and the page lists its closures, with each reason as
+  text. Today's page marks the current hour, and each page asks the browser to reload it once a
+  minute, even while the database is down. The tests read the HTML, and don't run a browser.
 - Each build of a day shows a later time than the last.
 - The nightly rebuild.
 - Only the coordinator and the station can write, and each only its own data. No reply or log line
   has a token in it.
-- Postgres's checks refuse bad plans, and agree with the proved choice of channel.
+- Postgres's checks refuse bad plans, and agree with the proved choice of channel and alternate.
