@@ -1782,6 +1782,23 @@ test "a closure, a lifting, an upload and a change of channels can all happen at
   })
 }
 
+// This is short, so that it's tried in more orders. Neither write can see the other's new rows.
+test "a channel that's closed during a day's first upload is closed in its plan" {
+  set_time_limit(2m)
+  with_server(() => {
+    expect put_channels(usual_channels).status() == 200
+    statuses = simulate(only: [], () => tasks.map_index(2, caller => {
+      if caller == 0 {
+        close(evening()).status()
+      } else {
+        upload(tomorrow, steady(3000, 9000)).status()
+      }
+    }))
+
+    expect statuses == [201, 204] and saved_channels(tomorrow)[21..] == ["7120", "7100", "7100"]
+  })
+}
+
 test "whatever fails, a closure is saved or lifted along with its plans, and at most once" {
   set_time_limit(5m)
   is_lifting = each(false, true)
