@@ -1,7 +1,10 @@
 # Notes
 
 ## Open questions about the spec
-There are none.
+- Should a day that's carried over repeat the earlier day's channels even when they're no longer right?
+  The ticket says "hour for hour", but that could name a channel that has since been withdrawn, or is
+  closed on the later day, or pass over one that's now better. Rules 2 to 4 and 7 to 9 forbid that. So
+  it's the forecast that's carried over, and the channels are chosen from it as for any other day.
 
 ## Rules that must always hold
 A channel is *eligible* in an hour if it's licensed, no closure of it covers that hour, and it lies
@@ -13,7 +16,8 @@ from the hour's lowest usable frequency (LUF) up to its maximum usable frequency
 3. I get the eligible channel nearest 85 percent of the MUF, rounded down, and the lower of two that
    are equally near.
 4. An hour says that it has no channel when none is eligible, and only then.
-5. The page and net control's sheet show the same plan: all 24 hours of that day's latest forecast.
+5. The page and net control's sheet show the same plan: all 24 hours of the latest forecast for that
+   day, or for the day that it's carried over from.
 6. Only the coordinator changes the channels, closes one or lifts a closure, and only the forecasting
    station uploads forecasts.
 7. No plan for today or later names a channel, first or alternate, in an hour when it's closed.
@@ -21,6 +25,8 @@ from the hour's lowest usable frequency (LUF) up to its maximum usable frequency
    two channels are eligible.
 9. Lifting a closure leaves today's and later plans with the channels and alternates that they'd have
    had without it.
+10. A day that has its own forecast never shows another day's.
+11. A plan that's carried over always says so, and from which day, on both the page and the sheet.
 
 ## Other rules
 - Days and hours are UTC, so every day has 24 hours.
@@ -38,13 +44,15 @@ from the hour's lowest usable frequency (LUF) up to its maximum usable frequency
   its page warns that the day has passed. Its sheet is a record, and has no warning.
 - The page and the sheet give the time of the plan's build, to the second. Each build of a day shows a
   later time than the one before, so a burst of builds runs ahead of the clock, by up to a second each.
-- A day with no forecast has no plan. Its page says so, and both that and its sheet have status 404.
+- A day with no forecast has no plan, unless it's carried over. Its page then says that there's none,
+  and both that and its sheet have status 404.
 - Today's page marks the current hour. Every page reloads itself once a minute. If the plan can't
   be read, as when the database is down, the page says so and goes on reloading. It needn't outlast
   the server: a reload that can't reach that gets the browser's own error.
 - The nightly rebuild is at 22:00 UTC unless `REBUILD_HOUR` says otherwise, and is of the next UTC day.
-- If the next day has no forecast, the nightly rebuild logs a warning. If the server was off at its
-  hour, it runs once at the next start, for the day after that start.
+- If the next day has no forecast, the nightly rebuild logs a warning, which names the day that it's
+  carried over from, if there is one. If the server was off at its hour, it runs once at the next
+  start, for the day after that start.
 
 ### Alternates
 - An hour's alternate is chosen by rule 3 from the other eligible channels that are at least 50 kHz
@@ -69,3 +77,15 @@ from the hour's lowest usable frequency (LUF) up to its maximum usable frequency
 - `hours_lost` has the hours of those plans that had a channel and now have none, in time order.
 - The page of a plan for today or later lists the closures that cover any of its hours, oldest first,
   each with its channel, the start of each hour that's closed on that day, and its reason as typed.
+
+### Carrying over
+- If today or tomorrow has no forecast, it's planned from that of the latest earlier day that has one,
+  if that's at most three days before it. A day that's carried over doesn't count as having one.
+- No other day is carried over, so a day that was has no plan once it has passed.
+- Above the table, its page says "No forecast for this day. Carried over from 2027-03-01."
+- Every sheet's last column, "Carried over from", has that date in each row, or is empty if the day has
+  its own forecast.
+- It's otherwise a plan like any other. It follows the channels that are licensed now and the closures
+  of its own day, has its own "Built" time, is rebuilt at night, and counts in `hours_lost`.
+- It's there as soon as midnight makes its day tomorrow, and its "Built" time may be from before that.
+- Forecasts that were uploaded before the upgrade that brought this are carried over too.
