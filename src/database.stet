@@ -62,6 +62,14 @@ pub Migrations is db.Schema {
     // From here on, the database refuses the plans that an older build makes.
     db.step("fill_alternates", alternates).block_rollback(),
     db.step("create_closure", closures).block_rollback(),
+    // An older build would show a plan that's carried over as the day's own.
+    db.step(
+      "add_carried_from",
+      """
+        alter table plan add column carried_from date,
+          add constraint carried_from_is_recent check (day - carried_from between 1 and 3)
+        """,
+    ).block_rollback(),
   ]
 }
 

@@ -457,6 +457,7 @@ test "the sheet has the same plan as the page" {
     rows = sheet_rows(today)
     expect rows[0].join("|")
       == "Day|Hour (UTC)|Channel (kHz)|Alternate (kHz)|LUF (kHz)|Target (kHz)|MUF (kHz)|Built (UTC)"
+        + "|Carried over from"
     expect rows[1][..7].join("|")
       == "2027-03-01|00:00|No eligible channel|No alternate|2000|3059|3599"
     expect rows[10][..7].join("|") == "2027-03-01|09:00|7100|8200|2000|7650|9000"
@@ -858,6 +859,42 @@ test "today's page lists a closure of a withdrawn channel, and a past day's list
 
     move_clock(24h)
     expect shown_closures(today) == []
+  })
+}
+
+// ## Carrying over
+
+// Returns the day that the plan is carried over from, or "" if it isn't. The page has to say the
+// same above its table as the sheet does in every row.
+fn carried_from(day: Str) -> Text {
+  (page, rows) = (anonymous().get("/plans/{day}"), sheet_rows(day)[1..].map(row => copy row[8]))
+  source = rows[0]
+  expect page.status() == 200 and rows == all_day(source)
+  if source == "" {
+    expect not page.body.lower_ascii().contains("carried")
+  } else {
+    notice = "No forecast for this day. Carried over from {source}."
+    expect page.body.cut_text("<table").0.contains(notice)
+  }
+
+  source
+}
+
+test "the page and the sheet say which day a plan is carried over from, if any" {
+  with_usual_plans(() => {
+    commit(["update plan set carried_from = '2027-02-28' where day = '2027-03-01'"])
+    expect [yesterday, today, tomorrow].map(day => carried_from(day)) == ["", yesterday, ""]
+  })
+}
+
+test "the database refuses a plan that's carried over from its own day, or from four days before" {
+  with_usual_plans(() => {
+    for gap in [0, 4] {
+      expect commit(["update plan set carried_from = day - {gap}::int"]) fails error.Error {
+        cause: :constraint("carried_from_is_recent"),
+        ..,
+      }
+    }
   })
 }
 

@@ -118,6 +118,7 @@ fn plan_section(plan: Plan, now: Moment) -> Html {
   }
 
   """
+    {carried_notice(plan)}
     {notice}
     <p class="download"><a href="/plans/{plan.day}/sheet.csv">Download the CSV sheet</a></p>
     <table>
@@ -133,6 +134,11 @@ fn plan_section(plan: Plan, now: Moment) -> Html {
     </table>
     <p>Built {plan.built_text()} UTC. The target is 85 percent of the maximum usable frequency.</p>
     """
+}
+
+fn carried_notice(plan: Plan) -> Html {
+  source = plan.carried_from else return ""
+  "<p class='notice'>No forecast for this day. Carried over from {source}.</p>"
 }
 
 fn now_notice(plan: Plan, current: PlannedHour) -> Html {

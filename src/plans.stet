@@ -12,8 +12,14 @@ import ./database
 import ./day_plan { Forecast, PlannedHour, Prediction }
 
 // The hours are in order. A day that had passed before alternates were introduced has none
-// recorded.
-pub data Plan { day: Date, built_at: Moment, has_alternates: Bool, hours: List<PlannedHour> }
+// recorded. `carried_from` is none if the day has its own forecast.
+pub data Plan {
+  day: Date,
+  built_at: Moment,
+  has_alternates: Bool,
+  carried_from: Date?,
+  hours: List<PlannedHour>,
+}
 
 pub fn Plan.built_text(self) -> Text { zone.format("%Y-%m-%d %H:%M:%S", @built_at) }
 
@@ -21,13 +27,14 @@ pub fn Plan.no_alternate_text(self) -> Str {
   if @has_alternates { "No alternate" } else { "Not recorded" }
 }
 
-data PlanRow is Row { built_at: Moment, has_alternates: Bool }
+data PlanRow is Row { built_at: Moment, has_alternates: Bool, carried_from: Date? }
 
 // Returns none if no forecast has been uploaded for the day.
 pub fn find(edit tx: Tx, day: Date) -> Plan? {
   saved = try tx.one<PlanRow>("select * from {access.plans()} where day = {day}")
   hours = tx.all<PlannedHour>("select * from {access.plan_hours()} where day = {day} order by hour")
-  Plan { day, built_at: saved.built_at, has_alternates: saved.has_alternates, hours }
+  PlanRow { built_at, has_alternates, carried_from } = saved
+  Plan { day, built_at, has_alternates, carried_from, hours }
 }
 
 data DayForecast { day: Date, forecast: Forecast }

@@ -22,7 +22,7 @@ fn download(_: Anyone, edit tx: Tx, day: Day) -> http.Response {
   var sheet = csv.Writer.for_people(',')
   sheet.write_row([
     "Day", "Hour (UTC)", "Channel (kHz)", "Alternate (kHz)", "LUF (kHz)", "Target (kHz)",
-    "MUF (kHz)", "Built (UTC)",
+    "MUF (kHz)", "Built (UTC)", "Carried over from",
   ])
   for planned in plan.hours {
     window = planned.prediction.window()
@@ -35,6 +35,7 @@ fn download(_: Anyone, edit tx: Tx, day: Day) -> http.Response {
       "{window.target_khz()}",
       "{window.muf_khz}",
       plan.built_text(),
+      if plan.carried_from is some(source) { "{source}" } else { "" },
     ])
   }
 
