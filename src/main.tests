@@ -273,7 +273,8 @@ test "whatever fails, the plan agrees with the channels and the forecast that we
     if replies[0].end is :status(200) { expect has_new_channels }
     if replies[1].end is :status(204) { expect has_new_forecast }
 
-    expect saved == all_day(match (has_new_channels, has_new_forecast) {
+    // These are today's hours, and those of the three days that it's carried over to.
+    expect saved == List.filled(4 * 24, match (has_new_channels, has_new_forecast) {
       (false, false) => `{3600,7100} 9000 7100`
       (false, true) => `{3600,7100} 5000 3600`
       (true, false) => `{4000,7600} 9000 7600`
@@ -424,9 +425,9 @@ test "however the database fails, a page is still a page that reloads, and other
   })
 }
 
-test "a day with no forecast says so, and doesn't borrow another day's plan" {
+test "a day with no forecast says so, and doesn't borrow a plan that's over three days old" {
   with_server(() => {
-    upload_varied_day("2027-02-28")
+    upload_varied_day("2027-02-25")
     for path in ["/", "/plans/{tomorrow}", "/plans/0001-01-01", "/plans/9999-12-31"] {
       reply = anonymous().get(path)
       expect reply.status() == 404 and reply.contains("no forecast has been uploaded")
@@ -880,10 +881,133 @@ fn carried_from(day: Str) -> Text {
   source
 }
 
-test "the page and the sheet say which day a plan is carried over from, if any" {
-  with_usual_plans(() => {
-    commit(["update plan set carried_from = '2027-02-28' where day = '2027-03-01'"])
-    expect [yesterday, today, tomorrow].map(day => carried_from(day)) == ["", yesterday, ""]
+fn forecast_a() -> List<SentHour> { steady(3000, 9000) }  // 7120/5357
+fn forecast_b() -> List<SentHour> { steady(3000, 6000) }  // 5357/3600
+
+fn with_usual_channels(scene: fn()) {
+  with_server(() => {
+    expect put_channels(usual_channels).status() == 200
+    scene()
+  })
+}
+
+fn must_upload(day: Str, hours: [SentHour]) { expect upload(day, hours).status() == 204 }
+
+fn has_no_plan(day: Str) -> Bool {
+  ["/plans/{day}", "/plans/{day}/sheet.csv"].all(path => {
+    reply = anonymous().get(path)
+    reply.status() == 404 and reply.contains("no forecast has been uploaded")
+  })
+}
+
+test "today and tomorrow are carried over from yesterday, in their usual form" {
+  with_usual_channels(() => {
+    must_upload(yesterday, forecast_a())
+    for _ in 0..2 {
+      for day in [today, tomorrow] {
+        expect pairs(day) == all_day("7120/5357") and carried_from(day) == yesterday
+        expect anonymous().get("/plans/{day}/sheet.csv").status() == 200
+        expect sheet_rows(day)[1..].map(row => "{row[0]}|{row[4..7].join("|")}")
+          == all_day("{day}|3000|7650|9000")
+      }
+
+      front = anonymous().get("/")
+      expect front.status() == 200 and front.body == anonymous().get("/plans/{today}").body
+      expect now_notice() == "09:00 UTC hour: 7120 kHz. Alternate: 5357 kHz."
+      expect carried_from(yesterday) == "" and has_no_plan(day_3)
+      kill()
+      start([])
+    }
+  })
+}
+
+test "a plan is carried over from the latest earlier day, and not the latest upload" {
+  with_usual_channels(() => {
+    must_upload(yesterday, forecast_b())
+    for day in ["2027-02-27", day_3] { must_upload(day, forecast_a()) }
+    for day in [today, tomorrow] {
+      expect pairs(day) == all_day("5357/3600") and carried_from(day) == yesterday
+    }
+
+    expect pairs(day_3) == all_day("7120/5357") and carried_from(day_3) == ""
+  })
+}
+
+test "a forecast is carried over for three days at most, and never to a past day" {
+  with_usual_channels(() => {
+    must_upload("2027-02-25", forecast_a())
+    for day in [today, tomorrow] { expect has_no_plan(day) }
+
+    must_upload("2027-02-26", forecast_a())
+    expect carried_from(today) == "2027-02-26"
+    for day in [tomorrow, yesterday, "2027-02-27"] { expect has_no_plan(day) }
+
+    // This is for a day between them.
+    must_upload(yesterday, forecast_b())
+    for day in [today, tomorrow] {
+      expect pairs(day) == all_day("5357/3600") and carried_from(day) == yesterday
+    }
+  })
+}
+
+test "a day's own forecast takes over at once, and an earlier day's never replaces it" {
+  with_usual_channels(() => {
+    must_upload(yesterday, forecast_a())
+    must_upload(today, forecast_b())
+    for _ in 0..2 {
+      expect pairs(today) == all_day("5357/3600") and carried_from(today) == ""
+      expect pairs(tomorrow) == all_day("5357/3600") and carried_from(tomorrow) == today
+      must_upload(yesterday, forecast_a())
+    }
+  })
+}
+
+test "a plan is carried over hour for hour, and follows a corrected forecast but not a refused one" {
+  with_usual_channels(() => {
+    var hours = forecast_a()
+    hours[5].luf_khz = 9500
+    hours[6].muf_khz = 6000
+    must_upload(yesterday, hours)
+    var expected = all_day("7120/5357")
+    expected[5] = "No eligible channel/No alternate"
+    expected[6] = "5357/3600"
+    expect pairs(today) == expected
+
+    must_upload(yesterday, forecast_b())
+    expect pairs(today) == all_day("5357/3600") and carried_from(today) == yesterday
+
+    before = sheet_rows(today)
+    expect upload(today, forecast_a()[..23]).status() == 400 and sheet_rows(today) == before
+  })
+}
+
+test "the nightly warning names the day that's carried over from, and midnight moves the days on" {
+  with_usual_channels(() => {
+    must_upload(yesterday, forecast_a())
+    wait(30s)
+    since = checkpoint()
+    move_clock(13h)
+    warning = "warning: {tomorrow} has no forecast, so its plan is carried over from {yesterday}"
+    expect becomes_true(30s, () => since.was_logged(warning))
+    expect built(tomorrow).starts_with("{today} 22:0") and carried_from(tomorrow) == yesterday
+
+    move_clock_to("{today}T23:59:59Z")
+    expect carried_from(today) == yesterday and has_no_plan(day_3)
+
+    move_clock_to("{tomorrow}T00:00:00Z")
+    for day in [tomorrow, day_3] { expect carried_from(day) == yesterday }
+    expect has_no_plan(today)
+
+    move_clock_to("{day_3}T00:00:00Z")
+    expect carried_from(day_3) == yesterday and has_no_plan(day_4)
+  })
+}
+
+test "a closure's reply counts the hours of a plan that's carried over, but only if it's shown" {
+  with_usual_channels(() => {
+    must_upload(yesterday, steady(7110, 9000))
+    expect close(SentClosure { ..endless(7120), hours: 1 }).json_at("hours_lost")
+      == `[{"day":"2027-03-01","hour":22},{"day":"2027-03-02","hour":22}]`
   })
 }
 
@@ -1001,7 +1125,7 @@ test "an upload or a change of channels moves the time of each plan that it rebu
   with_server(() => {
     days = [yesterday, today, tomorrow]
     move_clock_to("{today}T10:00:00Z")
-    for day in days { expect upload(day, steady(2000, 9000)).status() == 204 }
+    for day in reverse days { expect upload(day, steady(2000, 9000)).status() == 204 }
     for day in days { expect built(day) == "{today} 10:00:00" }
 
     move_clock_to("{today}T11:22:33Z")
@@ -1196,11 +1320,20 @@ fn rule_broken_by(statements: [sql.Statement]) -> Text? {
   none
 }
 
+// Leaves the day's plan as the only one, so that a refusal can't be on account of another.
+fn upload_alone(day: Str) {
+  must_upload(day, steady(2000, 9000))
+  commit([
+    "delete from plan_hour where day::text <> {day}",
+    "delete from plan where day::text <> {day}",
+  ])
+}
+
 test "the database refuses a change of channels that leaves a plan for today or later stale" {
   day = each(today, "2028-03-01")
   with_server(() => {
     expect put_channels([3600, 7700]).status() == 200
-    expect upload(day, steady(2000, 9000)).status() == 204  // The target is 7650.
+    upload_alone(day)  // The target is 7650.
 
     stale: List<List<sql.Statement>> = [
       ["delete from channel where khz = 7700"],
@@ -1245,7 +1378,7 @@ test "the database refuses a closure, or the lifting of one, that leaves a plan 
 test "the database lets a plan go stale once midnight UTC has made it a past one" {
   with_server(() => {
     expect put_channels([7100]).status() == 200
-    expect upload(today, steady(2000, 9000)).status() == 204
+    upload_alone(today)
 
     move_clock_to("{today}T23:59:59Z")
     expect rule_broken_by(["delete from channel"]) == "plan_follows_channels"
@@ -1257,7 +1390,7 @@ test "the database lets a plan go stale once midnight UTC has made it a past one
 test "the database refuses a plan that has a wrong channel, or lacks an hour" {
   with_server(() => {
     expect put_channels([3600, 7100, 8200]).status() == 200
-    expect upload(today, steady(2000, 9000)).status() == 204
+    upload_alone(today)
 
     wrong: List<List<sql.Statement>> = [
       ["update plan_hour set channel_khz = 7650 where hour = 5"],  // unlicensed
@@ -1317,7 +1450,8 @@ test "the database finds a bad day among good ones that are written with it" {
 
 test "the database refuses to move a plan to another day without its hours" {
   with_server(() => {
-    upload_varied_day(today)
+    expect put_channels([8200, 3600, 7100]).status() == 200
+    upload_alone(today)
     expect rule_broken_by(["delete from plan_hour", "update plan set day = '2027-03-02'"])
       == "plan_has_every_hour"
     expect put_channels([3600]).status() == 200
@@ -1368,7 +1502,7 @@ test "whichever three writes another program makes, the plans that it can commit
   writes = stray_writes()
   with_server(() => with db.Pool = db.new_pool(), db.Db = test_db.of_scene() {
     expect put_channels([3600, 7100]).status() == 200
-    expect upload(today, steady(2000, 9000)).status() == 204
+    upload_alone(today)
     expect outcome_of([]) is not none
 
     for first in writes {
@@ -1552,9 +1686,9 @@ test "a night that the server missed is made up when it starts" {
   })
 }
 
-test "at REBUILD_HOUR, a next day with no forecast is logged, and gets no plan" {
+test "at REBUILD_HOUR, a next day with no forecast to go by is logged, and gets no plan" {
   test_db.run(main, database.Migrations.steps, settings: tokens + ["REBUILD_HOUR=10"], () => {
-    upload_varied_day(today)
+    upload_varied_day("2027-02-26")
     wait(30s)
     since = checkpoint()
     move_clock(1h)
@@ -1638,9 +1772,10 @@ fn model_plan(
 
 fn sheet_lines(day: Str) -> List<Text> { sheet_rows(day)[1..].map(row => row[1..7].join("|")) }
 
-const model_days: List<Str> = [yesterday, today, tomorrow]
+// These run to the last day that can be tomorrow in a scene.
+const model_days: List<Str> = [yesterday, today, tomorrow, day_3, day_4, "2027-03-05"]
 
-// The maps are keyed by a day's position in model_days.
+// The maps are keyed by a day's position in model_days. `planned` leaves out what's carried over.
 data Model {
   scale: Int,
   hours_since_yesterday: Int = 24 + 9,
@@ -1661,6 +1796,18 @@ fn Model.replan(edit self) {
       @planned[number] = model_plan(@licensed, hours, @closures, number)
     }
   }
+}
+
+// Returns the day that this one is carried over from, if it is.
+fn Model.source(self, number: Int) -> Int? {
+  if @forecasts.has(number) or not (number == @today() or number == @today() + 1) { return none }
+  latest = try @forecasts.keys().filter(other => other < number).max()
+  if number - latest <= 3 { latest } else { none }
+}
+
+fn Model.shown(self, number: Int) -> List<Text>? {
+  source = @source(number) else return copy @planned.get(number)
+  model_plan(@licensed, @forecasts[source], @closures, number)
 }
 
 // Does the action to both the server and the model.
@@ -1713,14 +1860,15 @@ fn Model.close(edit self, spell: Spell) {
   expect reply.status() == if is_allowed { 201 } else { 400 }
   if not is_allowed { return }
 
-  before = copy @planned
+  before = copy self
   @closures.push(ModelClosure { id: reply.int_at("id"), khz, closed })
   @replan()
 
   var lost = List<Text>()
   for number, day in model_days {
-    for hour, line in @planned.get(number) else continue {
-      if line.contains("No eligible") and not before[number][hour].contains("No eligible") {
+    earlier = before.shown(number) else continue
+    for hour, line in @shown(number) else panic("a closure removes no plan") {
+      if line.contains("No eligible") and not earlier[hour].contains("No eligible") {
         lost.push(json.object().put("day", day).put("hour", hour).finish())
       }
     }
@@ -1732,8 +1880,9 @@ fn Model.close(edit self, spell: Spell) {
 fn Model.compare(self) {
   expect listed_ids() == @closures.filter(made => @is_current(made.closed)).map(made => made.id)
   for number, day in model_days {
-    if @planned.get(number) is some(lines) {
+    if @shown(number) is some(lines) {
       expect sheet_lines(day) == lines
+      expect carried_from(day) == (@source(number).map(source => copy model_days[source]) else "")
       expect page_rows("/plans/{day}").map(row => row.join("|").replace(" kHz", "")) == lines
       expect shown_closures(day) == @closures.filter_map(made => {
         starts = made.closed
@@ -1743,7 +1892,7 @@ fn Model.compare(self) {
         some("{made.khz}|{starts.join(", ")}|Broadcaster")
       })
     } else {
-      expect anonymous().get("/plans/{day}").status() == 404
+      expect has_no_plan(day)
     }
   }
 }
@@ -1846,12 +1995,13 @@ test "whatever fails, a closure is saved or lifted along with its plans, and at 
     reply = simulate(() => if is_lifting { lift(1) } else { close(evening()) })
 
     // A write whose client was cut off may still be running, so one statement reads everything.
+    // Hours 0 and 1 are those of the next day, which is carried over.
     saved = test_db.rows("""
       select concat((select count(*) from closure), array(select hour from plan_hour where channel_khz <> 7120 order by hour))
       """)[0][0]
       else panic("concat is never null")
-    expect saved == `0{}` or saved == `1{22,23}`
-    if reply.end is :status(201) { expect saved == `1{22,23}` }
+    expect saved == `0{}` or saved == `1{0,1,22,23}`
+    if reply.end is :status(201) { expect saved == `1{0,1,22,23}` }
     if reply.end is :status(204) { expect saved == `0{}` }
   })
 }

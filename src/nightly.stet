@@ -16,10 +16,12 @@ pub fn run(hour: Hour) {
 
 fn rebuild_next_day(edit tx: Tx) {
   day = database.today(edit tx).plus_days(1) else panic("the calendar has ended")
-  if plans.find(edit tx, day) is none {
-    return tx.log_after_commit("warning: there is no plan for {day}, since it has no forecast")
-  }
+  plan = plans.find(edit tx, day)
+    else return tx.log_after_commit("warning: there is no plan for {day}, since it has no forecast")
 
   plans.rebuild(edit tx, day)
   tx.log_after_commit("rebuilt the plan for {day}")
+  if plan.carried_from is some(source) {
+    tx.log_after_commit("warning: {day} has no forecast, so its plan is carried over from {source}")
+  }
 }

@@ -1,11 +1,13 @@
 // The saved plans. A plan is built in the same transaction as each change to what it depends on, so
-// a reader never sees one that's out of date.
+// a reader never sees one that's out of date. A plan that's carried over is saved too, ahead of the
+// days on which it's shown, so nothing has to happen at midnight.
 import json { Json }
 import sql { Row }
 import time { Date, Hour }
 import zone
 import server/db { Tx }
 import ./access { Station }
+import ./carry
 import ./choice { Channel }
 import ./closure { Closure }
 import ./database
@@ -29,9 +31,17 @@ pub fn Plan.no_alternate_text(self) -> Str {
 
 data PlanRow is Row { built_at: Moment, has_alternates: Bool, carried_from: Date? }
 
-// Returns none if no forecast has been uploaded for the day.
+const days_ahead: Sql = "(plan.day - (now() at time zone 'UTC')::date)"
+
+// It's carried over to a day after tomorrow, so nobody has seen it yet.
+const is_waiting: Sql = "(plan.carried_from is not null and {days_ahead} > 1)"
+
+// Returns none if the day has no forecast, unless it's today or tomorrow and is carried over.
 pub fn find(edit tx: Tx, day: Date) -> Plan? {
-  saved = try tx.one<PlanRow>("select * from {access.plans()} where day = {day}")
+  saved = try tx.one<PlanRow>("""
+    select * from {access.plans()}
+    where day = {day} and (carried_from is null or {days_ahead} in (0, 1))
+    """)
   hours = tx.all<PlannedHour>("select * from {access.plan_hours()} where day = {day} order by hour")
   PlanRow { built_at, has_alternates, carried_from } = saved
   Plan { day, built_at, has_alternates, carried_from, hours }
@@ -39,26 +49,50 @@ pub fn find(edit tx: Tx, day: Date) -> Plan? {
 
 data DayForecast { day: Date, forecast: Forecast }
 
-// Replaces any earlier forecast for the day.
+// Replaces any earlier forecast for the day, and carries it over to the days that follow.
 pub fn save_forecast(_: Station, edit tx: Tx, day: Date, forecast: Forecast) {
-  // The day is planned from this forecast, and from the channels that are saved.
-  claim before build(_, used, days) {
-    days == [DayForecast { day, forecast }]
-      and last licensed_channels returned saved
-      and used == saved
+  // The day and those that it's carried over to are planned from this forecast, and from the
+  // channels that are saved.
+  claim before build(_, used, days, source) {
+    source == day
+      and (last licensed_channels returned saved and used == saved)
+      and (last days_carried_to(_, asked) returned later
+        and asked == day
+        and days == ([day] + later).map(planned => DayForecast { day: planned, forecast }))
   }
 
   claim if succeeds { build returned _ }
 
   licensed = licensed_channels(edit tx)
-  _ = build(edit tx, licensed, [DayForecast { day, forecast }])
+  days = [day] + days_carried_to(edit tx, day)
+  _ = build(edit tx, licensed, days.map(planned => DayForecast { day: planned, forecast }), day)
+}
+
+fn days_carried_to(edit tx: Tx, source: Date) -> List<Date> {
+  claim if succeeds {
+    last forecast_days_after(_, asked) returned found
+      and asked == source
+      and (last database.today returned today and result == carry.days_from(source, found, today))
+  }
+
+  with_forecast = forecast_days_after(edit tx, source)
+  carry.days_from(source, with_forecast, database.today(edit tx))
+}
+
+// Returns the days with a forecast of their own, among those that this day's could reach.
+fn forecast_days_after(edit tx: Tx, day: Date) -> List<Date> {
+  tx.all<Date>("""
+    select day from {access.plans()}
+    where day > {day} and day <= {day}::date + {carry.max_days}::int and carried_from is null
+    """)
 }
 
 // Call this when the channels change. A past day keeps the plan that it had.
 pub fn rebuild_from_today(edit tx: Tx) {
   // It builds the days that it finds, and no others, from what's saved.
-  claim before build(_, used, days) {
-    (last licensed_channels returned saved and used == saved)
+  claim before build(_, used, days, source) {
+    source is none
+      and (last licensed_channels returned saved and used == saved)
       and (last forecasts_from_today returned found and days == found)
   }
 
@@ -73,11 +107,12 @@ pub data DayHour { day: Date, hour: Hour }
 pub DayHour is Json
 
 // Call this when a closure is added or lifted. Every other plan keeps the time of its build.
-// Returns the hours that had a channel and now have none.
+// Returns the hours that showed a channel and now have none.
 pub fn rebuild_affected(edit tx: Tx, closure: Closure) -> List<DayHour> {
   // Of the days that it finds, it builds just those in which the closure has an hour.
-  claim before build(_, used, days) {
-    (last licensed_channels returned saved and used == saved)
+  claim before build(_, used, days, source) {
+    source is none
+      and (last licensed_channels returned saved and used == saved)
       and (last hours_from_today returned found
         and days == forecasts_by_day(found.filter(row => closure.affects(row.day))))
   }
@@ -87,7 +122,8 @@ pub fn rebuild_affected(edit tx: Tx, closure: Closure) -> List<DayHour> {
   licensed = licensed_channels(edit tx)
   earlier = hours_from_today(edit tx).filter(row => closure.affects(row.day))
   rebuilt = build(edit tx, licensed, forecasts_by_day(earlier))
-  hours_lost(earlier, rebuilt)
+  waiting = tx.all<Date>("select day from {access.plans()} where {is_waiting}")
+  hours_lost(earlier, rebuilt).filter(lost => not waiting.has(lost.day))
 }
 
 fn hours_lost(earlier: [HourRow], rebuilt: [HourRow]) -> List<DayHour> {
@@ -116,8 +152,9 @@ fn hours_lost(earlier: [HourRow], rebuilt: [HourRow]) -> List<DayHour> {
 
 // Plans a day again from its saved forecast, which it has to have.
 pub fn rebuild(edit tx: Tx, day: Date) {
-  claim before build(_, used, days) {
-    (last licensed_channels returned saved and used == saved)
+  claim before build(_, used, days, source) {
+    source is none
+      and (last licensed_channels returned saved and used == saved)
       and (last saved_forecast(_, read_day) returned forecast
         and read_day == day
         and days == [DayForecast { day, forecast }])
@@ -183,7 +220,15 @@ fn forecast_in(rows: [HourRow]) -> Forecast {
 
 // Saves all of the days together. With a trip to the database for each, a change of channels would
 // take long enough to lose to every upload. Returns the rows that it saved.
-fn build(edit tx: Tx, licensed: [Channel], days: [DayForecast]) -> List<HourRow> {
+//
+// `source` is the day whose new forecast they all have. Without it, a plan that was carried over
+// still is, and from the same day.
+fn build(
+  edit tx: Tx,
+  licensed: [Channel],
+  days: [DayForecast],
+  source: Date? = none,
+) -> List<HourRow> {
   // The rows that it saves are those of each day's plan in turn, under the closures that are saved.
   claim before Tx.insert_all<access.PlanHours, sql.Everyone, HourRow>(_, _, saved, _) {
     last closures_near(_, asked) returned found
@@ -201,9 +246,11 @@ fn build(edit tx: Tx, licensed: [Channel], days: [DayForecast]) -> List<HourRow>
 
   // A sheet shows whole seconds, so each build of a day needs a later second than the last.
   tx.execute("""
-    insert into {access.plans()} (day, built_at) select unnest({dates}::date[]), now()
+    insert into {access.plans()} (day, built_at, carried_from)
+    select day, now(), nullif({source}::date, day) from unnest({dates}::date[]) day
     on conflict (day) do update
       set built_at = greatest(excluded.built_at, date_trunc('second', plan.built_at) + {1s}),
+        carried_from = nullif(coalesce({source}::date, plan.carried_from), plan.day),
         has_alternates = true
     """)
   tx.execute("delete from {access.plan_hours()} where day = any({dates})")
