@@ -1160,6 +1160,33 @@ test "a newer sheet has a later time, even within a second or if the clock is se
   })
 }
 
+test "a plan that's carried over has its own time, which moves on with each change to it" {
+  with_usual_channels(() => {
+    move_clock_to("{today}T10:00:00Z")
+    must_upload("2027-02-27", forecast_a())
+    expect built(today) == "{today} 10:00:00"
+    must_upload(yesterday, forecast_b())
+    expect built(today) == "{today} 10:00:01"
+    expect put_channels([3600, 7120]).status() == 200
+    expect built(today) == "{today} 10:00:02"
+
+    _ = must_close(evening())
+    expect built(today) == "{today} 10:00:02" and built(tomorrow) == "{today} 10:00:03"
+    must_upload(today, forecast_a())
+    expect built(today) == "{today} 10:00:03" and built(tomorrow) == "{today} 10:00:04"
+    expect built(yesterday) == "{today} 10:00:00"
+  })
+}
+
+test "a run of uploads doesn't put the time of a past or a later day ahead of the clock" {
+  with_server(() => {
+    move_clock_to("{today}T10:00:00Z")
+    days: List<Str> = ["2027-02-27", yesterday, day_3, day_4, "2027-03-05"]
+    for day in days { must_upload(day, forecast_a()) }
+    for day in days { expect built(day) == "{today} 10:00:00" }
+  })
+}
+
 // ## Access to every route
 
 fn endless(channel_khz: Int) -> SentClosure {

@@ -244,12 +244,14 @@ fn build(
   closures = closures_near(edit tx, dates)
   rows = days.flat_map(given => rows_for(licensed, closures, given))
 
-  // A sheet shows whole seconds, so each build of a day needs a later second than the last.
+  // A sheet shows whole seconds, so each build of a day needs a later second than the last that
+  // could be seen.
   tx.execute("""
     insert into {access.plans()} (day, built_at, carried_from)
     select day, now(), nullif({source}::date, day) from unnest({dates}::date[]) day
     on conflict (day) do update
-      set built_at = greatest(excluded.built_at, date_trunc('second', plan.built_at) + {1s}),
+      set built_at = case when {is_waiting} then excluded.built_at
+          else greatest(excluded.built_at, date_trunc('second', plan.built_at) + {1s}) end,
         carried_from = nullif(coalesce({source}::date, plan.carried_from), plan.day),
         has_alternates = true
     """)
