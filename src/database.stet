@@ -10,6 +10,7 @@ const stale_hour: Sql = embed "stale_hour.sql"
 const check_together: Sql = embed "check_together.sql"
 const alternates: Sql = embed "alternates.sql"
 const closures: Sql = embed "closures.sql"
+const carried: Sql = embed "carried.sql"
 
 pub type Migrations {}
 
@@ -70,6 +71,7 @@ pub Migrations is db.Schema {
           add constraint carried_from_is_recent check (day - carried_from between 1 and 3)
         """,
     ).block_rollback(),
+    db.step("fill_carried_plans", carried).block_rollback(),
   ]
 }
 

@@ -1641,11 +1641,12 @@ test "the upgrade adds alternates to a year of plans, and not to a past one" {
       """,
   ]
   test_db.run(main, database.Migrations.steps[..7], settings: tokens, inserts: inserts, () => {
+    // The last day is carried over to three more.
     expect test_db.rows("""
       select concat_ws(' ', min(day), count(*), channel_khz, alternate_khz, has_alternates)
       from plan join plan_hour using (day) group by channel_khz, alternate_khz, has_alternates order by 1
       """)
-      == [[some("{yesterday} 24 7120 f")], [some("{today} 8808 7120 5357 t")]]
+      == [[some("{yesterday} 24 7120 f")], [some("{today} 8880 7120 5357 t")]]
     expect rule_broken_by(["update plan_hour set alternate_khz = null where day = '2027-03-01'"])
       == "plan_follows_channels"
 
@@ -1664,6 +1665,42 @@ test "the upgrade adds alternates to a year of plans, and not to a past one" {
 
     expect upload(yesterday, narrowing_day()).status() == 204
     expect pairs(yesterday)[..2] == ["7120/7100", "7120/No alternate"]
+  })
+}
+
+// Yesterday's plan is from before alternates, and names a channel that has since been withdrawn.
+test "the upgrade carries over the forecasts that are already saved" {
+  inserts: List<Sql> = [
+    "insert into channel values (7650)",
+    """
+      with added as (insert into plan values ('2027-02-27', now(), false), ('2027-02-28', now(), false) returning day)
+      insert into plan_hour select day, hour, case day when '2027-02-28' then 3000 else 7200 end, 9000, 7650
+      from added, generate_series(0, 23) hour
+      """,
+    "delete from channel",
+    "insert into channel values (3600), (5357), (7100), (7120), (10130)",
+    "insert into closure values (default, 7120, '2027-03-02', '2027-03-02', 22, 4, 'Radar')",
+    """
+      with added as (insert into plan values ('2027-03-04', now()) returning day)
+      insert into plan_hour select day, hour, 3000, 6000, 5357, 3600 from added, generate_series(0, 23) hour
+      """,
+  ]
+  test_db.run(main, database.Migrations.steps[..12], settings: tokens, inserts: inserts, () => {
+    expect pairs(today) == usual_except([]) and pairs(tomorrow) == usual_except([22, 23])
+    for day in [today, tomorrow] { expect carried_from(day) == yesterday }
+    expect has_no_plan(day_3)
+    expect pairs(yesterday) == all_day("7650/Not recorded")
+    for day in [yesterday, day_4] {
+      expect carried_from(day) == "" and built(day).starts_with("{today} 08:00")
+    }
+
+    expect rule_broken_by(["update plan_hour set alternate_khz = null where day = '2027-03-01'"])
+      == "plan_follows_channels"
+
+    move_clock(24h)
+    expect pairs(day_3) == usual_except([0, 1]) and carried_from(day_3) == yesterday
+    move_clock(48h)
+    expect pairs("2027-03-05") == all_day("5357/3600") and carried_from("2027-03-05") == day_4
   })
 }
 
