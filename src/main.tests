@@ -1003,6 +1003,85 @@ test "the nightly warning names the day that's carried over from, and midnight m
   })
 }
 
+test "a plan that's carried over follows a change of channels, though the past day's doesn't" {
+  with_usual_channels(() => {
+    must_upload(yesterday, forecast_a())
+    expect put_channels([3600, 7100, 7600]).status() == 200
+    for day in [today, tomorrow] {
+      expect pairs(day) == all_day("7600/7100") and carried_from(day) == yesterday
+    }
+
+    expect pairs(yesterday) == all_day("7120/5357")
+    move_clock(24h)
+    expect pairs(day_3) == all_day("7600/7100") and carried_from(day_3) == yesterday
+  })
+}
+
+test "a plan that's carried over obeys and lists its own day's closures, and not the earlier day's" {
+  with_usual_channels(() => {
+    _ = must_close(SentClosure { first_day: yesterday, last_day: yesterday })
+    must_upload(yesterday, forecast_a())
+    id = must_close(evening())
+    expect pairs(yesterday) == usual_except([22, 23]) and pairs(today) == usual_except([0, 1])
+    expect pairs(tomorrow) == usual_except([22, 23]) and carried_from(tomorrow) == yesterday
+    expect shown_closures(today) == ["7120|00:00, 01:00|Broadcaster"]
+    expect shown_closures(tomorrow) == ["7120|22:00, 23:00|Broadcaster"]
+
+    move_clock(24h)
+    expect pairs(day_3) == usual_except([0, 1])
+    expect lift(id).status() == 204
+    for day in [tomorrow, day_3] {
+      expect pairs(day) == usual_except([]) and carried_from(day) == yesterday
+    }
+  })
+}
+
+test "whichever days have forecasts, each shows its own, or the right day's and says so, or none" {
+  set_time_limit(2m)
+  days: List<Str> = ["2027-02-26", "2027-02-27", yesterday, today, tomorrow, day_3, day_4]
+  subset = each(0..32)
+  uploaded = List.filled_by(5, at => at).filter(at => (subset >> at) % 2 == 1)
+  order = each(copy uploaded, uploaded.reversed())
+
+  with_server(() => {
+    // A day's LUF tells its forecast from the others.
+    for at in order { must_upload(days[at], steady(at, 9000)) }
+    for now in 3..=5 {
+      for at, day in days {
+        reach = if at == now or at == now + 1 { 3 } else { 0 }
+        if uploaded.filter(other => at - reach <= other <= at).max() is some(source) {
+          expect sheet_rows(day)[1..].map(row => copy row[4]) == all_day("{source}")
+          expect carried_from(day) == if source == at { "" } else { days[source] }
+        } else {
+          expect has_no_plan(day)
+        }
+      }
+
+      move_clock(24h)
+    }
+  })
+}
+
+test "if two days' forecasts arrive at once, the later day's wins, and a reader gets a whole plan" {
+  set_time_limit(2m)
+  with_usual_channels(() => {
+    replies = simulate(only: [], () => tasks.map_index(3, caller => match caller {
+      0 => upload(yesterday, forecast_a())
+      1 => upload(today, forecast_b())
+      else => anonymous().get("/plans/{tomorrow}/sheet.csv")
+    }))
+
+    expect replies[0].status() == 204 and replies[1].status() == 204
+    if replies[2].status() != 404 {
+      seen = csv.rows(replies[2].body, ',')[1..].map(row => "{row[2]} {row[8]}")
+      expect seen == all_day("7120 {yesterday}") or seen == all_day("5357 {today}")
+    }
+
+    for day in [today, tomorrow] { expect pairs(day) == all_day("5357/3600") }
+    expect carried_from(today) == "" and carried_from(tomorrow) == today
+  })
+}
+
 test "a closure's reply counts the hours of a plan that's carried over, but only if it's shown" {
   with_usual_channels(() => {
     must_upload(yesterday, steady(7110, 9000))
@@ -1961,18 +2040,20 @@ fn Model.compare(self) {
   }
 }
 
+type Stock = bare | own_plans | carried_plans
+
 test "each page and sheet agrees with a plain model, as the days go by" (
   actions: Actions,
   is_spread: Bool,
-  is_stocked: Bool,
+  stocked: Stock,
 ) {
   set_time_limit(2m)
 
   // Few runs would otherwise have both channels and a plan for a closure to change.
-  stock: List<Action> = if is_stocked {
-    [:license([4, 9, 12, 14]), :forecast(1, 3, 9), :forecast(2, 1, 17)]
-  } else {
-    []
+  stock: List<Action> = match stocked {
+    :bare => []
+    :own_plans => [:license([4, 9, 12, 14]), :forecast(1, 3, 9), :forecast(2, 1, 17)]
+    :carried_plans => [:license([4, 9, 12, 14]), :forecast(0, 3, 9)]
   }
 
   with_server(() => {
