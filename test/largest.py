@@ -91,15 +91,16 @@ def expected_pair(channels, luf, muf):
     return str(first), str((clear or others or ["No alternate"])[0])
 
 
-def check_sheets(channels, forecasts, closures):
+def check_sheets(channels, forecasts, closures, carried_from=""):
     licensed, closed = set(channels), closed_channels(closures, max(forecasts))
     for day, hours in forecasts.items():
-        rows = csv.DictReader(io.StringIO(call("GET", f"/plans/{day}/sheet.csv")))
+        rows = list(csv.DictReader(io.StringIO(call("GET", f"/plans/{day}/sheet.csv"))))
         expected = [
             expected_pair(licensed - closed[day, hour["hour"]], hour["luf_khz"], hour["muf_khz"])
             for hour in hours
         ]
         assert [(row["Channel (kHz)"], row["Alternate (kHz)"]) for row in rows] == expected, day
+        assert {row["Carried over from"] for row in rows} == {carried_from}, day
 
 
 def run():
@@ -110,6 +111,12 @@ def run():
     closures = [random_closure(channels, today) for _ in range(199)]
     for closure in closures:
         close(closure)
+
+    # At first only today has a forecast. The sheet is still there if midnight passes.
+    upload(today, forecasts[today])
+    tomorrow = today + datetime.timedelta(1)
+    check_sheets(channels, {tomorrow: forecasts[today]}, closures, carried_from=str(today))
+
     for day, hours in forecasts.items():
         upload(day, hours)
 
