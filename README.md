@@ -11,6 +11,10 @@ A day's plan is built when its forecast is uploaded, and again when the channels
 of any of its hours is made or lifted. The next day's is also rebuilt every night. NOTES.md has the
 finer rules.
 
+If today or tomorrow has no forecast, the latest one from the three days before it is carried over, and
+the page and the sheet say from which day. It's planned with the channels that are licensed now, and
+the later day's closures.
+
 ## Running it
 It needs Postgres 14 or later. This builds it, and serves it at http://127.0.0.1:8080 on a
 development database, or on the one that `DATABASE_URL` names:
@@ -58,8 +62,9 @@ add one. The reply has the closure's `id`, and the `hours_lost` that it leaves w
 
 It speaks plain HTTP, so put it behind a proxy with TLS before the tokens cross a network.
 
-The first start of a version with alternates adds them to the plans for today and later. Stop any
-earlier version first, since Postgres then refuses its plans. It won't start on that database again.
+The first start of this version carries over the forecasts that are already saved, and adds alternates
+to the plans for today and later if they have none. Stop any earlier version first, since it would show
+a plan that's carried over as the day's own. It won't start on that database again.
 
 ## What's proved, and what's tested
 **Proved of planning,** for any channels, closures and forecast that the code is given:
@@ -75,12 +80,16 @@ earlier version first, since Postgres then refuses its plans. It won't start on 
 - A closure makes no difference to the plan of a day in which it covers no hour.
 - The check on a forecast's hours passes if it has each of the 24 once, and only then.
 - A plan has each of the 24 hours once, and each is planned by its own prediction.
+- Given the days that have forecasts, one is carried over to a day just when that day hasn't passed and
+  has none, and it's the latest of them before that day, by at most three days.
 
 **Proved of saving,** for every route and job, including any that's added later:
 - Apart from migrations, the app writes its tables in just four places: where it replaces the
   channels, adds a closure, lifts one, and saves plans.
+- An upload plans just its own day and those that it's carried over to, all from that forecast. It never
+  plans a later day that it finds to have a forecast of its own.
 - A change of channels only succeeds if it goes on to rebuild every plan that it finds for today and
-  later, each from the channels that it then reads and that day's saved forecast.
+  later, each from the channels that it then reads and the forecast that's saved with that plan.
 - Closing or lifting only succeeds if it goes on to rebuild, in the same way, just those of them in
   which the closure covers an hour.
 - A closure is only saved if it's current, its channel is among those that are read, and fewer than
@@ -97,6 +106,7 @@ and nobody else, and likewise for the station. Telling who a token belongs to is
 **Checked at run time.** A request's numbers and hours are checked as it's read. Postgres refuses to
 commit any of these, whether it comes from the server or from another program:
 - A channel or an alternate outside its hour's LUF and MUF.
+- A plan that's marked as carried over from any day but the three before it.
 - A plan that lacks an hour, or has one twice.
 - A write to a plan that leaves it different from what the saved channels and closures and its
   forecast give.
@@ -111,7 +121,11 @@ serializable. Sending the channels again mends a stale plan for today or later.
   accepted, up to the ends of each range.
 - A build finds every closure of its days, and none that's lifted, so lifting one puts the plans back.
 - The list of closures, their ids, and the `hours_lost` in a reply.
-- The upgrade gives alternates to today's and later plans, and "Not recorded" to past ones.
+- An upload finds the later days that have their own forecasts, so that none of them shows another's.
+- A plan that's carried over is only shown today and tomorrow, and always says so, with the right day,
+  on the page and the sheet.
+- The upgrade gives alternates to today's and later plans, and "Not recorded" to past ones. It carries
+  over the forecasts that are already saved.
 - What's saved stays right when writes race or the server crashes, and a reader gets one whole plan.
 - A change of channels or closures gets through while the station uploads, even with a year of plans
   in a distant database. Several changes at once amid constant uploads can still get a 503, which saves
@@ -122,7 +136,7 @@ serializable. Sending the channels again mends a stale plan for today or later.
   text. Today's page marks the current hour, and each page asks the browser to reload it once a
   minute, even while the database is down. The tests read the HTML, and don't run a browser.
 - Each build of a day shows a later time than the last.
-- The nightly rebuild.
+- The nightly rebuild, and its warning.
 - Only the coordinator and the station can write, and each only its own data. No reply or log line
   has a token in it.
 - Postgres's checks refuse bad plans, and agree with the proved choice of channel and alternate.
