@@ -1065,20 +1065,37 @@ test "whichever days have forecasts, each shows its own, or the right day's and 
 test "if two days' forecasts arrive at once, the later day's wins, and a reader gets a whole plan" {
   set_time_limit(2m)
   with_usual_channels(() => {
+    must_upload("2027-02-27", steady(3000, 4000))
     replies = simulate(only: [], () => tasks.map_index(3, caller => match caller {
       0 => upload(yesterday, forecast_a())
       1 => upload(today, forecast_b())
       else => anonymous().get("/plans/{tomorrow}/sheet.csv")
     }))
 
-    expect replies[0].status() == 204 and replies[1].status() == 204
-    if replies[2].status() != 404 {
-      seen = csv.rows(replies[2].body, ',')[1..].map(row => "{row[2]} {row[8]}")
-      expect seen == all_day("7120 {yesterday}") or seen == all_day("5357 {today}")
-    }
+    expect replies.map(reply => reply.status()) == [204, 204, 200]
+    seen = csv.rows(replies[2].body, ',')[1..].map(row => "{row[2]} {row[8]}")
+    whole: List<Text> = ["3600 2027-02-27", "7120 {yesterday}", "5357 {today}"]
+    expect whole.any(line => seen == all_day(line))
 
     for day in [today, tomorrow] { expect pairs(day) == all_day("5357/3600") }
     expect carried_from(today) == "" and carried_from(tomorrow) == today
+  })
+}
+
+// Neither write can see the other's new rows.
+test "a day's first upload isn't replaced by the day before's, even if they arrive at once" {
+  set_time_limit(2m)
+  with_usual_channels(() => {
+    _ = simulate(only: [], () => tasks.map_index(2, caller => {
+      if caller == 0 {
+        must_upload(yesterday, forecast_a())
+      } else {
+        must_upload(today, forecast_b())
+      }
+    }))
+
+    expect pairs(today) == all_day("5357/3600") and carried_from(today) == ""
+    expect carried_from(tomorrow) == today
   })
 }
 
