@@ -75,30 +75,32 @@ a plan that's carried over as the day's own. It won't start on that database aga
 - The alternate is never the first channel. It's the best, by the same rule, of the eligible ones at
   least 50 kHz from the first, or of all the other eligible ones if there's none of those.
 - An hour has no channel only if none is eligible, and no alternate only if fewer than two are.
-- A closure covers just the hours that run from its start on each of its days, past midnight too. It's
-  current just when one of those is today or later.
+- On each of its days, a closure covers its number of hours from its start, past midnight too, and no
+  others. It's current if one of those hours is today or later, and only then.
 - A closure makes no difference to the plan of a day in which it covers no hour.
 - The check on a forecast's hours passes if it has each of the 24 once, and only then.
 - A plan has each of the 24 hours once, and each is planned by its own prediction.
-- Given the days that have forecasts, one is carried over to a day just when that day hasn't passed and
-  has none, and it's the latest of them before that day, by at most three days.
+- A forecast is carried over to each of the next three days that hasn't passed, stopping at the first
+  that has its own. Finding which days have their own is only tested, and so is showing a carried plan
+  only today and tomorrow.
 
 **Proved of saving,** for every route and job, including any that's added later:
 - Apart from migrations, the app writes its tables in just four places: where it replaces the
   channels, adds a closure, lifts one, and saves plans.
-- An upload plans just its own day and those that it's carried over to, all from that forecast. It never
-  plans a later day that it finds to have a forecast of its own.
-- A change of channels only succeeds if it goes on to rebuild every plan that it finds for today and
-  later, each from the channels that it then reads and the forecast that's saved with that plan.
-- Closing or lifting only succeeds if it goes on to rebuild, in the same way, just those of them in
-  which the closure covers an hour.
-- A closure is only saved if it's current, its channel is among those that are read, and fewer than
-  200 current ones are found.
-- The rows that are sent to be saved for a day are its plan, under the closures that are then read,
-  with each of the 24 hours once.
+- Saving a forecast plans just its own day and the days that it's carried over to, all from that
+  forecast.
+- A change of channels only succeeds if it rebuilds the plans for today and later, each from the saved
+  channels and that plan's saved forecast.
+- Closing or lifting only succeeds if it rebuilds, in the same way, just those of them in which the
+  closure covers an hour.
+- A closure is only saved if it's current, its channel is licensed, and the count of current closures is
+  under 200. Counting them is only tested.
+- The 24 hours that are sent to the database for a day are its plan, under the saved closures.
 
-These proofs stop at the database. They know which calls are made, in what order and with what
-values, but not what a SQL statement finds or changes. The checks below cover that.
+These proofs stop at the database. They take on trust that it returns the right channels, closures,
+forecasts and date, and that each write changes the right rows. They don't cover a plan's "Carried over
+from" date or its "Built" time, or what the page and the sheet show. All of that is checked by Postgres
+or only tested, as listed below.
 
 **Proved of access:** the check for a coordinator admits the caller who signed in as the coordinator
 and nobody else, and likewise for the station. Telling who a token belongs to is only tested.
@@ -108,22 +110,25 @@ commit any of these, whether it comes from the server or from another program:
 - A channel or an alternate outside its hour's LUF and MUF.
 - A plan that's marked as carried over from any day but the three before it.
 - A plan that lacks an hour, or has one twice.
-- A write to a plan that leaves it different from what the saved channels and closures and its
-  forecast give.
-- A change of channels or closures that leaves today's plan, or a later one, different from what they give.
+- A write to a plan's hours that leaves the wrong channel or alternate for their LUF and MUF, given the
+  saved channels and closures.
+- A change of channels or closures that leaves today's plan, or a later one, wrong in that way.
 
 Editing the database by hand isn't supported. Another program can get past the last three by
 `truncate`, by turning the checks off, or by racing with a write in a transaction that isn't
 serializable. Sending the channels again mends a stale plan for today or later.
 
+Postgres doesn't check that a carried plan is marked as one, or that it has the forecast of the day that
+it names. Those are only tested.
+
 **Only tested:**
-- What's saved is the list, the forecast or the closure that was sent, and valid requests are
-  accepted, up to the ends of each range.
+- What's saved is the list, the forecast or the closure that was sent, and a forecast is saved for the
+  day that was named. Valid requests are accepted, up to the ends of each range.
 - A build finds every closure of its days, and none that's lifted, so lifting one puts the plans back.
-- The list of closures, their ids, and the `hours_lost` in a reply.
+- The list of current closures, their ids, and the `hours_lost` in a reply.
 - An upload finds the later days that have their own forecasts, so that none of them shows another's.
-- A plan that's carried over is only shown today and tomorrow, and always says so, with the right day,
-  on the page and the sheet.
+- A plan that's carried over has the earlier day's forecast, and is only shown today and tomorrow. It
+  always says so, with the right day, on the page and the sheet.
 - The upgrade gives alternates to today's and later plans, and "Not recorded" to past ones. It carries
   over the forecasts that are already saved.
 - What's saved stays right when writes race or the server crashes, and a reader gets one whole plan.
