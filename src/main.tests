@@ -1118,6 +1118,60 @@ test "the database refuses a plan that's carried over from its own day, or from 
   })
 }
 
+// ## Past days
+
+const without_7120: List<Int> = [3600, 5357, 7100, 10_130]
+
+test "a day that was carried over keeps the plan that it ended with, until it gets its own" {
+  with_usual_channels(() => {
+    must_upload(yesterday, forecast_a())
+    record = sheet_rows(today)
+    move_clock_to("{tomorrow}T00:00:00Z")
+    expect sheet_rows(today) == record
+    expect pairs(today) == all_day("7120/5357") and carried_from(today) == yesterday
+    expect anonymous().get("/plans/{today}").contains("This day has passed")
+
+    expect put_channels(without_7120).status() == 200
+    must_upload(yesterday, forecast_b())
+    expect sheet_rows(today) == record and built(today) == record[1][7]
+    for day in [tomorrow, day_3] {
+      expect pairs(day) == all_day("5357/3600") and carried_from(day) == yesterday
+    }
+
+    move_clock(24h)
+    expect has_no_plan(day_4)
+    must_upload(today, forecast_b())
+    expect pairs(today) == all_day("5357/3600") and carried_from(today) == ""
+  })
+}
+
+test "a past day's forecast can be sent again without changing its sheet, and another replaces it" {
+  with_usual_channels(() => {
+    day = "2027-02-27"
+    must_upload(day, forecast_a())
+    record = sheet_rows(day)
+    expect put_channels(without_7120).status() == 200
+
+    must_upload(day, forecast_a().reversed())
+    expect sheet_rows(day) == record and pairs(day) == all_day("7120/5357")
+    expect has_no_plan(yesterday)
+    expect pairs(today) == all_day("7100/5357") and carried_from(today) == day
+
+    must_upload(day, forecast_b())
+    expect pairs(day) == all_day("5357/3600") and built(day) > record[1][7]
+  })
+}
+
+test "a past day's first forecast is its own, even if it's the same as the one carried over" {
+  with_usual_channels(() => {
+    must_upload(yesterday, forecast_a())
+    move_clock(24h)
+    expect put_channels(without_7120).status() == 200
+    must_upload(today, forecast_a())
+    expect pairs(today) == all_day("7100/5357") and carried_from(today) == ""
+  })
+}
+
 // ## The ends of the ranges
 
 test "the lowest and the highest frequencies are accepted, and shown on the page and the sheet" {
@@ -1758,6 +1812,9 @@ test "the upgrade adds alternates to a year of plans, and not to a past one" {
     kill()
     start([])
     expect [sheet_rows(yesterday), sheet_rows(today)] == sheets
+
+    must_upload(yesterday, forecast_a())
+    expect sheet_rows(yesterday) == sheets[0]
 
     expect upload(yesterday, narrowing_day()).status() == 204
     expect pairs(yesterday)[..2] == ["7120/7100", "7120/No alternate"]
