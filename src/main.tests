@@ -1920,6 +1920,7 @@ test "at REBUILD_HOUR, a next day with no forecast to go by is logged, and gets 
 type SmallKhz = Int where 1 <= it <= 20
 type FewChannels = List<SmallKhz> where it.size <= 6
 type DayNumber = Int where 0 <= it <= 2  // Yesterday, today or tomorrow, as the scene begins.
+type Shifts = Int where 1 <= it <= 3     // A shift is 8 hours.
 type Position = Int where 0 <= it <= 5   // This picks from a list, going around if it's shorter.
 
 data Spell {
@@ -1933,9 +1934,10 @@ data Spell {
 type Action =
   | license(FewChannels)
   | forecast(DayNumber, SmallKhz, SmallKhz)
+  | resend(Position)
   | close(Spell)
   | lift(Position)
-  | skip_8_hours
+  | skip(Shifts)
   | crash
 
 type Actions = List<Action> where it.size <= 10
@@ -1957,7 +1959,7 @@ data ModelClosure { id: Int, khz: Int, closed: List<Int> }
 
 fn model_hours(spell: Spell) -> List<Int> {
   var closed = List<Int>()
-  last: Int = spell.last.map(day => Int(day)) else 9  // No scene lasts that long.
+  last: Int = spell.last.map(day => Int(day)) else 19  // No scene lasts that long.
   for day in Int(spell.first)..=last {
     for after in 0..spell.hours { closed.push(24 * day + spell.start_hour + after) }
   }
@@ -1989,17 +1991,20 @@ fn model_plan(
 
 fn sheet_lines(day: Str) -> List<Text> { sheet_rows(day)[1..].map(row => row[1..7].join("|")) }
 
-// These run to the last day that can be tomorrow in a scene.
+// These run to the last day that a scene's forecasts can be carried over to.
 const model_days: List<Str> = [yesterday, today, tomorrow, day_3, day_4, "2027-03-05"]
 
-// The maps are keyed by a day's position in model_days. `planned` leaves out what's carried over.
+data ModelPlan { lines: List<Text>, source: Int? }
+
+// The maps are keyed by a day's position in model_days.
 data Model {
   scale: Int,
   hours_since_yesterday: Int = 24 + 9,
   licensed: List<Int> = [],
   closures: List<ModelClosure> = [],
   forecasts: Map<Int, List<SentHour>> = Map(),
-  planned: Map<Int, List<Text>> = Map(),
+  planned: Map<Int, ModelPlan> = Map(),
+  records: Map<Int, List<List<Text>>> = Map(),  // The last sheet of each day that has begun.
 }
 
 fn Model.today(self) -> Int { @hours_since_yesterday / 24 }
@@ -2008,23 +2013,29 @@ fn Model.is_current(self, closed: [Int]) -> Bool { closed.any(hour => hour / 24 
 
 // The model plans every day afresh, so a day that the server should have rebuilt and didn't shows.
 fn Model.replan(edit self) {
-  for number, hours in copy @forecasts {
-    if number >= @today() {
-      @planned[number] = model_plan(@licensed, hours, @closures, number)
-    }
+  for number in @today()..model_days.size { @plan(number) }
+}
+
+// Goes by the day's own forecast, or the latest of the three days before it.
+fn Model.plan(edit self, number: Int) {
+  latest = @forecasts.keys().filter(other => number - 3 <= other <= number).max() else return
+  @planned[number] = ModelPlan {
+    lines: model_plan(@licensed, @forecasts[latest], @closures, number),
+    source: if latest == number { none } else { latest },
   }
 }
 
-// Returns the day that this one is carried over from, if it is.
-fn Model.source(self, number: Int) -> Int? {
-  if @forecasts.has(number) or not (number == @today() or number == @today() + 1) { return none }
-  latest = try @forecasts.keys().filter(other => other < number).max()
-  if number - latest <= 3 { latest } else { none }
+fn Model.shown(self, number: Int) -> ModelPlan? {
+  plan = try @planned.get(number)
+  if plan.source is not none and number > @today() + 1 { none } else { copy plan }
 }
 
-fn Model.shown(self, number: Int) -> List<Text>? {
-  source = @source(number) else return copy @planned.get(number)
-  model_plan(@licensed, @forecasts[source], @closures, number)
+fn Model.upload(edit self, number: Int, hours: List<SentHour>) {
+  expect upload(model_days[number], hours.reversed()).status() == 204
+  if @forecasts.get(number) == hours { return }
+  @forecasts[number] = hours
+  @plan(number)
+  _ = @records.swap_remove(number)
 }
 
 // Does the action to both the server and the model.
@@ -2041,17 +2052,19 @@ fn Model.act(edit self, action: Action) {
         muf_khz: (muf + hour) % 24 * @scale,
       })
 
-      expect upload(model_days[number], hours.reversed()).status() == 204
-      @planned[number] = model_plan(@licensed, hours, @closures, number)
-      @forecasts[number] = hours
+      @upload(number, hours)
+    }
+    :resend(position) => if not @forecasts.is_empty() {
+      number = @forecasts.keys()[position % @forecasts.size]
+      @upload(number, copy @forecasts[number])
     }
     :close(spell) => @close(spell)
     :lift(position) => if not @closures.is_empty() {
       expect lift(@closures.remove(position % @closures.size).id).status() == 204
     }
-    :skip_8_hours => {
-      move_clock(8h)
-      @hours_since_yesterday += 8
+    :skip(shifts) => {
+      move_clock(8h * shifts)
+      @hours_since_yesterday += 8 * shifts
     }
     :crash => {
       kill()
@@ -2084,8 +2097,8 @@ fn Model.close(edit self, spell: Spell) {
   var lost = List<Text>()
   for number, day in model_days {
     earlier = before.shown(number) else continue
-    for hour, line in @shown(number) else panic("a closure removes no plan") {
-      if line.contains("No eligible") and not earlier[hour].contains("No eligible") {
+    for hour, line in @planned[number].lines {
+      if line.contains("No eligible") and not earlier.lines[hour].contains("No eligible") {
         lost.push(json.object().put("day", day).put("hour", hour).finish())
       }
     }
@@ -2094,12 +2107,17 @@ fn Model.close(edit self, spell: Spell) {
   expect reply.json_at("hours_lost") == "[{lost.join(",")}]"
 }
 
-fn Model.compare(self) {
+fn Model.compare(edit self) {
   expect listed_ids() == @closures.filter(made => @is_current(made.closed)).map(made => made.id)
   for number, day in model_days {
-    if @shown(number) is some(lines) {
+    if @shown(number) is some(ModelPlan { lines, source }) {
+      // A past day's sheet stays whole, with the time of its build.
+      sheet = sheet_rows(day)
+      if number < @today() and @records.get(number) is some(record) { expect sheet == record }
+      if number <= @today() { @records[number] = sheet }
+
       expect sheet_lines(day) == lines
-      expect carried_from(day) == (@source(number).map(source => copy model_days[source]) else "")
+      expect carried_from(day) == (source.map(earlier => copy model_days[earlier]) else "")
       expect page_rows("/plans/{day}").map(row => row.join("|").replace(" kHz", "")) == lines
       expect shown_closures(day) == @closures.filter_map(made => {
         starts = made.closed
