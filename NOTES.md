@@ -1,10 +1,7 @@
 # Notes
 
 ## Open questions about the spec
-- Should a day that's carried over repeat the earlier day's channels even when they're no longer right?
-  The ticket says "hour for hour", but that could name a channel that has since been withdrawn, or is
-  closed on the later day, or pass over one that's now better. Rules 2 to 4 and 7 to 9 forbid that. So
-  it's the forecast that's carried over, and the channels are chosen from it as for any other day.
+None.
 
 ## Rules that must always hold
 A channel is *eligible* in an hour if it's licensed, no closure of it covers that hour, and it lies
@@ -17,7 +14,7 @@ from the hour's lowest usable frequency (LUF) up to its maximum usable frequency
    are equally near.
 4. An hour says that it has no channel when none is eligible, and only then.
 5. The page and net control's sheet show the same plan: all 24 hours of the latest forecast for that
-   day, or for the day that it's carried over from.
+   day, or for the day that it's carried over from. Rule 12 is the one exception.
 6. Only the coordinator changes the channels, closes one or lifts a closure, and only the forecasting
    station uploads forecasts.
 7. No plan for today or later names a channel, first or alternate, in an hour when it's closed.
@@ -27,6 +24,7 @@ from the hour's lowest usable frequency (LUF) up to its maximum usable frequency
    had without it.
 10. A day that has its own forecast never shows another day's.
 11. A plan that's carried over always says so, and from which day, on both the page and the sheet.
+12. While a day is past, only a new forecast of its own changes its plan.
 
 ## Other rules
 - Days and hours are UTC, so every day has 24 hours.
@@ -42,6 +40,10 @@ from the hour's lowest usable frequency (LUF) up to its maximum usable frequency
   one that's no longer current.
 - A change of channels rebuilds today's plan and every later one. A past day keeps the plan it had, and
   its page warns that the day has passed. Its sheet is a record, and has no warning.
+- A change rebuilds all of today, even hours that are over, so a past sheet is the day's last plan and
+  not a log.
+- Sending a past day its own forecast again, with the same hours in any order, gets 204 and leaves its
+  plan and "Built" time alone. The days from today on that it's carried over to are still rebuilt.
 - The page and the sheet give the time of the plan's build, to the second. Each build of a day shows a
   later time than the one before, so a burst of builds runs ahead of the clock, by up to a second each.
 - A day with no forecast has no plan, unless it's carried over. Its page then says that there's none,
@@ -59,7 +61,7 @@ from the hour's lowest usable frequency (LUF) up to its maximum usable frequency
   from its first. If there's none of those, it's chosen from all the other eligible channels.
 - It's shown next to the channel: in the page's table, in its "Now" notice, and on the sheet.
 - The upgrade that brought alternates adds them to the plans for today and later, which gives each a
-  new "Built" time. An earlier plan says "Not recorded" in every hour, unless its forecast is sent again.
+  new "Built" time. An earlier plan says "Not recorded" in every hour, until it gets a different forecast.
 
 ### Closures
 - On each day from `first_day` to `last_day`, a closure closes its channel at `start_hour` for `hours`
@@ -81,7 +83,10 @@ from the hour's lowest usable frequency (LUF) up to its maximum usable frequency
 ### Carrying over
 - If today or tomorrow has no forecast, it's planned from that of the latest earlier day that has one,
   if that's at most three days before it. A day that's carried over doesn't count as having one.
-- No other day is carried over, so a day that was has no plan once it has passed.
+- It's the forecast that's carried over, and the channels are chosen afresh.
+- A day that was carried over keeps the plan that it ended with, its "Built" time and its "Carried over
+  from" date, even if an earlier day's forecast arrives or is replaced later. Its own forecast still
+  replaces it. Nothing is carried over to a day that's already past.
 - Above the table, its page says "No forecast for this day. Carried over from 2027-03-01."
 - Every sheet's last column, "Carried over from", has that date in each row, or is empty if the day has
   its own forecast.

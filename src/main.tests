@@ -681,7 +681,7 @@ test "yesterday's closure is current while it runs into today, and leaves yester
     expect listed_ids() == [] and close(last_night).status() == 400
 
     // It still holds for a plan that's built after it has run out.
-    for day in [yesterday, today] { expect upload(day, steady(3000, 9000)).status() == 204 }
+    for day in [yesterday, today] { expect upload(day, steady(3001, 9000)).status() == 204 }
     expect pairs(yesterday) == usual_except([22, 23]) and pairs(today) == usual_except([0, 1])
   })
 }
@@ -995,8 +995,7 @@ test "the nightly warning names the day that's carried over from, and midnight m
     expect carried_from(today) == yesterday and has_no_plan(day_3)
 
     move_clock_to("{tomorrow}T00:00:00Z")
-    for day in [tomorrow, day_3] { expect carried_from(day) == yesterday }
-    expect has_no_plan(today)
+    for day in [today, tomorrow, day_3] { expect carried_from(day) == yesterday }
 
     move_clock_to("{day_3}T00:00:00Z")
     expect carried_from(day_3) == yesterday and has_no_plan(day_4)
@@ -1048,7 +1047,7 @@ test "whichever days have forecasts, each shows its own, or the right day's and 
     for at in order { must_upload(days[at], steady(at, 9000)) }
     for now in 3..=5 {
       for at, day in days {
-        reach = if at == now or at == now + 1 { 3 } else { 0 }
+        reach = if 3 <= at <= now + 1 { 3 } else { 0 }
         if uploaded.filter(other => at - reach <= other <= at).max() is some(source) {
           expect sheet_rows(day)[1..].map(row => copy row[4]) == all_day("{source}")
           expect carried_from(day) == if source == at { "" } else { days[source] }

@@ -29,6 +29,10 @@ pub fn Plan.no_alternate_text(self) -> Str {
   if @has_alternates { "No alternate" } else { "Not recorded" }
 }
 
+fn Plan.has_forecast(self, forecast: Forecast) -> Bool {
+  @hours.map(planned => planned.prediction) == forecast.sorted_by(given => given.hour)
+}
+
 data PlanRow is Row { built_at: Moment, has_alternates: Bool, carried_from: Date? }
 
 const days_ahead: Sql = "(plan.day - (now() at time zone 'UTC')::date)"
@@ -36,12 +40,10 @@ const days_ahead: Sql = "(plan.day - (now() at time zone 'UTC')::date)"
 // It's carried over to a day after tomorrow, so nobody has seen it yet.
 const is_waiting: Sql = "(plan.carried_from is not null and {days_ahead} > 1)"
 
-// Returns none if the day has no forecast, unless it's today or tomorrow and is carried over.
+// Returns none if the day has no plan, or none that's shown yet.
 pub fn find(edit tx: Tx, day: Date) -> Plan? {
-  saved = try tx.one<PlanRow>("""
-    select * from {access.plans()}
-    where day = {day} and (carried_from is null or {days_ahead} in (0, 1))
-    """)
+  saved =
+    try tx.one<PlanRow>("select * from {access.plans()} where day = {day} and not ({is_waiting})")
   hours = tx.all<PlannedHour>("select * from {access.plan_hours()} where day = {day} order by hour")
   PlanRow { built_at, has_alternates, carried_from } = saved
   Plan { day, built_at, has_alternates, carried_from, hours }
@@ -51,21 +53,36 @@ data DayForecast { day: Date, forecast: Forecast }
 
 // Replaces any earlier forecast for the day, and carries it over to the days that follow.
 pub fn save_forecast(_: Station, edit tx: Tx, day: Date, forecast: Forecast) {
-  // The day and those that it's carried over to are planned from this forecast, and from the
-  // channels that are saved.
+  // The day, unless it's past and already has this forecast, and those that it's carried over to
+  // are planned from this forecast, and from the channels that are saved.
   claim before build(_, used, days, source) {
     source == day
       and (last licensed_channels returned saved and used == saved)
-      and (last days_carried_to(_, asked) returned later
-        and asked == day
-        and days == ([day] + later).map(planned => DayForecast { day: planned, forecast }))
+      and (last is_past_repeat(_, checked, sent) returned is_repeat
+        and checked == day
+        and sent == forecast
+        and (last days_carried_to(_, asked) returned later
+          and asked == day
+          and days == (if is_repeat { later } else { [day] + later }).map(planned => DayForecast {
+            day: planned,
+            forecast,
+          })))
   }
 
   claim if succeeds { build returned _ }
 
   licensed = licensed_channels(edit tx)
-  days = [day] + days_carried_to(edit tx, day)
+  later = days_carried_to(edit tx, day)
+  days = if is_past_repeat(edit tx, day, forecast) { later } else { [day] + later }
   _ = build(edit tx, licensed, days.map(planned => DayForecast { day: planned, forecast }), day)
+}
+
+// The day has passed, and this is already its own forecast. Planning it again would rewrite its
+// record with today's channels.
+fn is_past_repeat(edit tx: Tx, day: Date, forecast: Forecast) -> Bool {
+  if day >= database.today(edit tx) { return false }
+  saved = find(edit tx, day) else return false
+  saved.carried_from is none and saved.has_forecast(forecast)
 }
 
 fn days_carried_to(edit tx: Tx, source: Date) -> List<Date> {
