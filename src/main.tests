@@ -1259,6 +1259,161 @@ test "the furthest day that can be forecast moves on at midnight UTC" {
   })
 }
 
+// ## A clock that's set back
+
+fn closed_all_day(channel_khz: Int) -> SentClosure {
+  SentClosure { ..endless(channel_khz), start_hour: 0, hours: 24 }
+}
+
+// Sets the clock back, and lets a minute pass. A reply at the start of that is either a 503, or the
+// same as at its end.
+fn set_clock_back(by: Duration) {
+  wait(30s)  // A nightly rebuild may be due.
+  move_clock(-by)
+  paths = model_days.flat_map(day => ["/plans/{day}", "/plans/{day}/sheet.csv"]) + ["/"]
+  early = paths.map(path => anonymous().get(path))
+  wait(1m)
+  for at, path in paths {
+    settled = anonymous().get(path)
+    expect settled.status() != 503 and (early[at].status() == 503 or early[at].body == settled.body)
+  }
+}
+
+// Today's plan still names both.
+fn withdraw_7120_and_close_5357_after_midnight() {
+  must_upload(today, forecast_a())
+  move_clock_to("{tomorrow}T00:05:00Z")
+  expect put_channels(without_7120).status() == 200
+  _ = must_close(closed_all_day(5357))
+  expect pairs(today) == all_day("7120/5357")
+}
+
+test "a day that stops being past follows the channels and the closures, and ends with that plan" {
+  with_usual_channels(() => {
+    withdraw_7120_and_close_5357_after_midnight()
+    earlier = built(today)
+
+    set_clock_back(1h)
+    expect pairs(today) == all_day("7100/3600") and built(today) > earlier
+    expect now_notice() == "23:00 UTC hour: 7100 kHz. Alternate: 3600 kHz."
+
+    record = sheet_rows(today)
+    move_clock(1h)
+    expect sheet_rows(today) == record
+  })
+}
+
+test "it does so with nobody asking, even if the server or the database was down at the time" {
+  is_server_down = each(false, true)
+  with_usual_channels(() => {
+    withdraw_7120_and_close_5357_after_midnight()
+    if is_server_down { kill() } else { set_peer("sql", :down) }
+    move_clock(-1h)
+    wait(5m)
+    if is_server_down { start([]) } else { set_peer("sql", :ok) }
+    wait(30s)
+    expect saved_channels(today) == all_day("7100")
+  })
+}
+
+test "a carried day that stops being past follows a lifting, and the forecast that it now goes by" {
+  with_usual_channels(() => {
+    must_upload(yesterday, forecast_a())
+    id = must_close(closed_all_day(5357))
+    expect pairs(today) == all_day("7120/3600")
+
+    move_clock_to("{tomorrow}T00:05:00Z")
+    expect lift(id).status() == 204
+    must_upload(yesterday, forecast_b())
+    expect pairs(today) == all_day("7120/3600")
+
+    set_clock_back(1h)
+    expect pairs(today) == all_day("5357/3600") and carried_from(today) == yesterday
+  })
+}
+
+test "a day that stops being past is carried over from a forecast that came meanwhile" {
+  had_plan = each(false, true)
+  with_usual_channels(() => {
+    if had_plan { must_upload("2027-02-27", forecast_a()) }
+    move_clock_to("{tomorrow}T00:05:00Z")
+    must_upload(yesterday, forecast_a())
+    expect if had_plan { carried_from(today) == "2027-02-27" } else { has_no_plan(today) }
+
+    set_clock_back(1h)
+    expect pairs(today) == all_day("7120/5357") and carried_from(today) == yesterday
+  })
+}
+
+test "a day that stops being past keeps its time if its plan is still right" {
+  with_usual_plans(() => {
+    record = sheet_rows(today)
+    move_clock_to("{tomorrow}T00:05:00Z")
+    expect put_channels(usual_channels + [20_000]).status() == 200
+    set_clock_back(1h)
+    expect sheet_rows(today) == record
+  })
+}
+
+test "a carried plan that was seen by a fast clock has a later time when it's next seen changed" {
+  // By that clock, the day was either tomorrow or past.
+  ahead = each(24h, 96h)
+  with_usual_channels(() => {
+    must_upload(today, forecast_a())
+    move_clock(ahead)
+    expect put_channels([3600, 7120]).status() == 200
+    seen = built(day_3)
+
+    move_clock(-ahead)
+    expect put_channels([3600, 7100]).status() == 200
+    move_clock(24h)
+    expect pairs(day_3) == all_day("7100/3600") and built(day_3) > seen
+  })
+}
+
+test "changes that come at once as the clock is set back all go through, and a reader isn't misled" {
+  set_time_limit(2m)
+  with_usual_channels(() => {
+    withdraw_7120_and_close_5357_after_midnight()
+    move_clock(-1h)
+    replies = simulate(only: [], () => tasks.map_index(3, caller => match caller {
+      0 => close(SentClosure { ..evening(), channel_khz: 3600, start_hour: 6 })
+      1 => upload(day_3, forecast_b())
+      else => anonymous().get("/plans/{today}/sheet.csv")
+    }))
+
+    expect replies[0].status() == 201 and replies[1].status() == 204
+    expect pairs(today) == all_day("7100/3600")
+    expect replies[2].status() == 503 or csv.rows(replies[2].body, ',') == sheet_rows(today)
+  })
+}
+
+// The clock was set back before the upgrade, so today's plan has no alternates and tomorrow's names
+// a channel that was withdrawn.
+test "the upgrade mends the plans that a clock left out of date, and keeps the others as they are" {
+  inserts: List<Sql> = [
+    "insert into channel values (7100)",
+    "alter table plan disable trigger user; alter table plan_hour disable trigger user",
+    "insert into plan select '2027-02-28'::date + n, now(), n <> 1 from generate_series(0, 3) n",
+    """
+      insert into plan_hour
+      select day, hour, 3000, 9000, case when day in ('2027-02-28', '2027-03-02') then 7120 else 7100 end
+      from plan, generate_series(0, 23) hour
+      """,
+    "alter table plan enable trigger user; alter table plan_hour enable trigger user",
+  ]
+  test_db.run(main, database.Migrations.steps[..14], settings: tokens, inserts: inserts, () => {
+    right = sheet_rows(day_3)
+    wait(1m)
+    for day in [today, tomorrow] {
+      expect pairs(day) == all_day("7100/No alternate") and built(day).starts_with("{today} 09:00")
+    }
+
+    expect sheet_rows(day_3) == right and built(day_3).starts_with("{today} 08:00")
+    expect pairs(yesterday) == all_day("7120/No alternate")
+  })
+}
+
 // ## The time of the build
 
 // The page and every row of the sheet have to give the same one.
