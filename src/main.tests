@@ -2075,7 +2075,8 @@ type SmallKhz = Int where 1 <= it <= 20
 type FewChannels = List<SmallKhz> where it.size <= 6
 type DayNumber = Int where 0 <= it <= 2  // Yesterday, today or tomorrow, as the scene begins.
 type Shifts = Int where 1 <= it <= 3     // A shift is 8 hours.
-type Position = Int where 0 <= it <= 5   // This picks from a list, going around if it's shorter.
+type ShiftsBack = Int where 1 <= it <= 12
+type Position = Int where 0 <= it <= 5  // This picks from a list, going around if it's shorter.
 
 data Spell {
   channel: Position,
@@ -2092,6 +2093,7 @@ type Action =
   | close(Spell)
   | lift(Position)
   | skip(Shifts)
+  | set_back(ShiftsBack)
   | crash
 
 type Actions = List<Action> where it.size <= 10
@@ -2158,7 +2160,7 @@ data Model {
   closures: List<ModelClosure> = [],
   forecasts: Map<Int, List<SentHour>> = Map(),
   planned: Map<Int, ModelPlan> = Map(),
-  records: Map<Int, List<List<Text>>> = Map(),  // The last sheet of each day that has begun.
+  records: Map<Int, List<List<Text>>> = Map(),  // The last sheet that was seen of each day.
 }
 
 fn Model.today(self) -> Int { @hours_since_yesterday / 24 }
@@ -2220,6 +2222,11 @@ fn Model.act(edit self, action: Action) {
       move_clock(8h * shifts)
       @hours_since_yesterday += 8 * shifts
     }
+    :set_back(most) => {
+      shifts = min(most, @hours_since_yesterday / 8)  // The model has no day before yesterday.
+      set_clock_back(8h * shifts)
+      @hours_since_yesterday -= 8 * shifts
+    }
     :crash => {
       kill()
       start([])
@@ -2265,10 +2272,13 @@ fn Model.compare(edit self) {
   expect listed_ids() == @closures.filter(made => @is_current(made.closed)).map(made => made.id)
   for number, day in model_days {
     if @shown(number) is some(ModelPlan { lines, source }) {
-      // A past day's sheet stays whole, with the time of its build.
+      // A past day's sheet stays whole, and any other that changes has a later time.
       sheet = sheet_rows(day)
-      if number < @today() and @records.get(number) is some(record) { expect sheet == record }
-      if number <= @today() { @records[number] = sheet }
+      if @records.get(number) is some(record) {
+        expect sheet == record or (number >= @today() and sheet[1][7] > record[1][7])
+      }
+
+      @records[number] = sheet
 
       expect sheet_lines(day) == lines
       expect carried_from(day) == (source.map(earlier => copy model_days[earlier]) else "")
@@ -2294,7 +2304,25 @@ test "each page and sheet agrees with a plain model, as the days go by" (
   stocked: Stock,
 ) {
   set_time_limit(2m)
+  compare_with_model(actions, is_spread, stocked)
+}
 
+type FewActions = List<Action> where it.size <= 4
+type DaysFast = Int where 1 <= it <= 4
+
+test "they agree with the model after a fast clock is put right, whatever was done meanwhile" (
+  days: DaysFast,
+  meanwhile: FewActions,
+  afterward: FewActions,
+  stocked: Stock,
+) {
+  set_time_limit(2m)
+  ahead = List.filled(days, Action.skip(3))
+  actions = ahead + meanwhile + [Action.set_back(3 * days)] + afterward
+  compare_with_model(actions, true, stocked)
+}
+
+fn compare_with_model(actions: [Action], is_spread: Bool, stocked: Stock) {
   // Few runs would otherwise have both channels and a plan for a closure to change.
   stock: List<Action> = match stocked {
     :bare => []
