@@ -8,8 +8,8 @@ A channel is *eligible* in an hour if it's licensed, no closure of it covers tha
 from the hour's lowest usable frequency (LUF) up to its maximum usable frequency (MUF).
 
 1. I'm never sent to a channel, first or alternate, below the hour's LUF or above its MUF.
-2. No plan for today or a later day sends me to a channel that we aren't licensed for. An alternate,
-   on any day, was licensed when it was planned.
+2. No plan for today or a later day sends me to a channel that we aren't licensed for, whatever the
+   clock has done. An alternate, on any day, was licensed when it was planned.
 3. I get the eligible channel nearest 85 percent of the MUF, rounded down, and the lower of two that
    are equally near.
 4. An hour says that it has no channel when none is eligible, and only then.
@@ -17,7 +17,8 @@ from the hour's lowest usable frequency (LUF) up to its maximum usable frequency
    day, or for the day that it's carried over from. Rule 12 is the one exception.
 6. Only the coordinator changes the channels, closes one or lifts a closure, and only the forecasting
    station uploads forecasts.
-7. No plan for today or later names a channel, first or alternate, in an hour when it's closed.
+7. No plan for today or later names a channel, first or alternate, in an hour when it's closed, whatever
+   the clock has done.
 8. An alternate is never its hour's first channel. An hour says "No alternate" only when fewer than
    two channels are eligible.
 9. Lifting a closure leaves today's and later plans with the channels and alternates that they'd have
@@ -46,6 +47,10 @@ from the hour's lowest usable frequency (LUF) up to its maximum usable frequency
   plan and "Built" time alone. The days from today on that it's carried over to are still rebuilt.
 - The page and the sheet give the time of the plan's build, to the second. Each build of a day shows a
   later time than the one before, so a burst of builds runs ahead of the clock, by up to a second each.
+- Today is by the database's clock. If that's set back, however far, each day that stops being past
+  follows the present channels, closures and forecast, own or carried over, with nothing sent again. It
+  gets a later "Built" time if that changes its plan, and otherwise keeps its time. Until then, for up to
+  a minute, its page and sheet answer 503 if the plan is out of date.
 - A day with no forecast has no plan, unless it's carried over. Its page then says that there's none,
   and both that and its sheet have status 404.
 - Today's page marks the current hour. Every page reloads itself once a minute. If the plan can't

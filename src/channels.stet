@@ -32,7 +32,9 @@ fn replace_channels(coordinator: Coordinator, edit tx: Tx, new: ChannelList) -> 
   }
 
   claim if succeeds { write_channels(licensed: new.channels_khz) returned _ }
+  claim before write_channels { plans.catch_up returned _ }
 
+  plans.catch_up(edit tx)
   write_channels(coordinator, edit tx, new.channels_khz)
   plans.rebuild_from_today(edit tx)
   list_channels(edit tx)

@@ -53,7 +53,9 @@ fn close(coordinator: Coordinator, edit tx: Tx, new: Closure) -> Created<Closed>
 
   claim if succeeds { insert_closure(closure: new) returned _ }
   claim before insert_closure(_, _, saved) { check_allowed(_, saved) returned _ }
+  claim before insert_closure { plans.catch_up returned _ }
 
+  plans.catch_up(edit tx)
   check_allowed(edit tx, new)
   id = insert_closure(coordinator, edit tx, new)
   hours_lost = plans.rebuild_affected(edit tx, new)
@@ -99,7 +101,9 @@ fn lift(coordinator: Coordinator, edit tx: Tx, id: Int) {
   }
 
   claim if succeeds { delete_closure(id: id) returned _ }
+  claim before delete_closure { plans.catch_up returned _ }
 
+  plans.catch_up(edit tx)
   lifted = delete_closure(coordinator, edit tx, id)
   _ = plans.rebuild_affected(edit tx, lifted)
 }

@@ -72,6 +72,12 @@ pub Migrations is db.Schema {
         """,
     ).block_rollback(),
     db.step("fill_carried_plans", carried).block_rollback(),
+    // Its one row has the first day whose plan has had every change. An older build doesn't keep
+    // that, so no plan is taken on trust at first.
+    db.step(
+      "create_in_step",
+      "create table in_step (since date not null); insert into in_step values ('9999-12-31')",
+    ).block_rollback(),
   ]
 }
 

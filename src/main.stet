@@ -9,6 +9,7 @@ import server/db { Db }
 import server/http
 import ./access
 import ./channels
+import ./clock_watch
 import ./closures
 import ./database
 import ./forecasts
@@ -24,6 +25,7 @@ claim never uses Db.write except [
   closures.insert_closure,
   closures.delete_closure,
   plans.build,
+  plans.write_in_step,
 ]
 
 claim never uses access.channels_to_change except [channels.write_channels]
@@ -32,7 +34,10 @@ claim never uses access.closures_to_change except [closures.insert_closure, clos
 claim never uses closures.insert_closure except [closures.close]
 claim never uses closures.delete_closure except [closures.lift]
 
+claim never uses plans.write_in_step except [plans.catch_up]
+
 claim never uses plans.build except [
+  plans.catch_up,
   plans.save_forecast,
   plans.rebuild_from_today,
   plans.rebuild_affected,
@@ -50,6 +55,7 @@ fn add_routes(edit router: http.Router<Text>, rebuild_hour: Hour) {
   pages.add_routes(edit router)
   sheet.add_routes(edit router)
   router.background(() => nightly.run(rebuild_hour))
+  router.background(clock_watch.run)
   router.health("/healthz", () => true)
 }
 

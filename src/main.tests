@@ -1817,7 +1817,8 @@ fn outcome_of(writes: [sql.Statement]) -> (List<choice.Channel>, List<Closure>, 
     tx.execute("set constraints all immediate")
     licensed = tx.all<choice.Channel>("select khz from channel")
     closures = tx.all<Closure>("select * from closure")
-    saved = tx.all<time.Date>("select day from plan").filter_map(day => plans.find(edit tx, day))
+    saved = tx.all<time.Date>("select day from plan")
+      .map(day => plans.find(edit tx, day) else panic("a plan has no hours"))
     tx.rollback()
     some((licensed, closures, saved))
   }) catch error.Error {

@@ -15,6 +15,7 @@ pub fn run(hour: Hour) {
 }
 
 fn rebuild_next_day(edit tx: Tx) {
+  plans.catch_up(edit tx)
   day = database.today(edit tx).plus_days(1) else panic("the calendar has ended")
   plan = plans.find(edit tx, day)
     else return tx.log_after_commit("warning: there is no plan for {day}, since it has no forecast")

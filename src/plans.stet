@@ -1,11 +1,16 @@
 // The saved plans. A plan is built in the same transaction as each change to what it depends on, so
 // a reader never sees one that's out of date. A plan that's carried over is saved too, ahead of the
 // days on which it's shown, so nothing has to happen at midnight.
+//
+// A change leaves past days alone. If the clock is then set back, one of those can become today
+// again, so each change begins with `catch_up`, and a reader is refused a plan that still needs it.
+import error
 import json { Json }
 import sql { Row }
 import time { Date, Hour }
 import zone
 import server/db { Tx }
+import server/row as server_row
 import ./access { Station }
 import ./carry
 import ./choice { Channel }
@@ -29,35 +34,133 @@ pub fn Plan.no_alternate_text(self) -> Str {
   if @has_alternates { "No alternate" } else { "Not recorded" }
 }
 
-fn Plan.has_forecast(self, forecast: Forecast) -> Bool {
-  @hours.map(planned => planned.prediction) == forecast.sorted_by(given => given.hour)
-}
+fn Plan.forecast(self) -> Forecast { forecast_in(@hours) }
 
-data PlanRow is Row { built_at: Moment, has_alternates: Bool, carried_from: Date? }
-
-const days_ahead: Sql = "(plan.day - (now() at time zone 'UTC')::date)"
-
-// It's carried over to a day after tomorrow, so nobody has seen it yet.
-const is_waiting: Sql = "(plan.carried_from is not null and {days_ahead} > 1)"
-
-// Returns none if the day has no plan, or none that's shown yet.
+// Returns none if the day has no forecast, unless it's carried over and is no later than tomorrow.
 pub fn find(edit tx: Tx, day: Date) -> Plan? {
-  saved =
-    try tx.one<PlanRow>("select * from {access.plans()} where day = {day} and not ({is_waiting})")
-  hours = tx.all<PlannedHour>("select * from {access.plan_hours()} where day = {day} order by hour")
-  PlanRow { built_at, has_alternates, carried_from } = saved
-  Plan { day, built_at, has_alternates, carried_from, hours }
+  // A day that has missed a change, and is no longer past, is only shown if it's still right.
+  claim if succeeds {
+    last in_step returned known
+      and (if known.today <= day < known.since {
+        last outdated(_, first, final) returned found
+          and first == day
+          and final == day
+          and found.is_empty()
+      })
+  }
+
+  InStep { today, since } = in_step(edit tx)
+  if today <= day < since and not outdated(edit tx, day, day).is_empty() {
+    fail error.unavailable("the clock was set back, and this plan hasn't caught up yet")
+  }
+
+  plan = try saved_plans(edit tx, day, day).first()
+  is_waiting = plan.carried_from is not none and time.days_between(today, day) > 1
+  if is_waiting { none } else { copy plan }
 }
 
-data DayForecast { day: Date, forecast: Forecast }
+data PlanRow is Row {
+  day: Date,
+  built_at: Moment,
+  has_alternates: Bool,
+  carried_from: Date?,
+  planned: PlannedHour,
+}
+
+fn saved_plans(edit tx: Tx, first: Date, last: Date) -> List<Plan> {
+  tx.all<PlanRow>("""
+    select * from {access.plans()} join {access.plan_hours()} using (day)
+    where plan.day between {first} and {last} and plan_hour.day between {first} and {last}
+    order by day, hour
+    """)
+    .group_by(row => row.day)
+    .map((day, rows) => {
+      PlanRow { built_at, has_alternates, carried_from, .. } = rows[0]
+      Plan { day, built_at, has_alternates, carried_from, hours: rows.map(row => row.planned) }
+    })
+}
+
+// `source` is the day that the forecast was uploaded for. Without it, a plan that was carried over
+// still is, and from the same day.
+data DayForecast { day: Date, forecast: Forecast, source: Date? = none }
+
+// The plans from `since` on have had every change. It's later than today if the clock was set back.
+data InStep is Row { today: Date, since: Date }
+
+const utc_today: Sql = "(now() at time zone 'UTC')::date"
+
+fn in_step(edit tx: Tx) -> InStep {
+  server_row.required(tx.one<InStep>("select {utc_today} as today, since from {access.in_step()}"))
+}
+
+pub fn is_behind() -> Bool {
+  server_row.required(db.one<Bool>("select {utc_today} < since from {access.in_step()}"))
+}
+
+// Call this before any change. It rebuilds the plans that missed a change while they were past, and
+// no longer are. It also records that the days before today may miss this one.
+pub fn catch_up(edit tx: Tx) {
+  claim before build(_, used, days) {
+    (last licensed_channels returned saved and used == saved)
+      and (last in_step returned known
+        and (last outdated(_, first, final) returned found
+          and first == known.today
+          and final == known.since
+          and days == found))
+  }
+
+  claim if succeeds {
+    last in_step returned known and (if known.today < known.since { build returned _ })
+  }
+
+  InStep { today, since } = in_step(edit tx)
+  if today < since {
+    days = outdated(edit tx, today, since)
+    licensed = licensed_channels(edit tx)
+    _ = build(edit tx, licensed, days)
+  }
+
+  if today != since { write_in_step(edit tx, today) }
+}
+
+fn write_in_step(edit tx: Tx, since: Date) {
+  tx.execute("update {access.in_step()} set since = {since}")
+}
+
+// Returns the days whose plans are missing, or aren't what the saved channels, closures and
+// forecasts give. Each comes with the forecast that it should go by.
+fn outdated(edit tx: Tx, first: Date, last: Date) -> List<DayForecast> {
+  earliest_source = first.plus_days(-carry.max_days) else panic("the calendar hasn't begun")
+  saved = saved_plans(edit tx, earliest_source, last)
+  due = forecasts_due(saved, first).filter(given => first <= given.day <= last)
+  licensed = licensed_channels(edit tx)
+  closures = closures_near(edit tx, due.map(given => given.day))
+  due.filter(given => not saved.any(plan => plan.follows(licensed, closures, given)))
+}
+
+// Returns each day's own forecast, and the days from `first` on that it's carried over to.
+fn forecasts_due(saved: [Plan], first: Date) -> List<DayForecast> {
+  own = saved.filter(plan => plan.carried_from is none)
+  with_forecast = own.map(plan => plan.day)
+  own.flat_map(plan => {
+    days = [plan.day] + carry.days_from(plan.day, with_forecast, first)
+    days.map(day => DayForecast { day, forecast: plan.forecast(), source: plan.day })
+  })
+}
+
+fn Plan.follows(self, licensed: [Channel], closures: [Closure], given: DayForecast) -> Bool {
+  @day == given.day
+    and given.source == (@carried_from else @day)
+    and @has_alternates
+    and @hours == day_plan.plan_hours(licensed, closures, given.day, given.forecast)
+}
 
 // Replaces any earlier forecast for the day, and carries it over to the days that follow.
 pub fn save_forecast(_: Station, edit tx: Tx, day: Date, forecast: Forecast) {
   // The day, unless it's past and already has this forecast, and those that it's carried over to
   // are planned from this forecast, and from the channels that are saved.
-  claim before build(_, used, days, source) {
-    source == day
-      and (last licensed_channels returned saved and used == saved)
+  claim before build(_, used, days) {
+    (last licensed_channels returned saved and used == saved)
       and (last is_past_repeat(_, checked, sent) returned is_repeat
         and checked == day
         and sent == forecast
@@ -66,6 +169,7 @@ pub fn save_forecast(_: Station, edit tx: Tx, day: Date, forecast: Forecast) {
           and days == (if is_repeat { later } else { [day] + later }).map(planned => DayForecast {
             day: planned,
             forecast,
+            source: day,
           })))
   }
 
@@ -74,7 +178,11 @@ pub fn save_forecast(_: Station, edit tx: Tx, day: Date, forecast: Forecast) {
   licensed = licensed_channels(edit tx)
   later = days_carried_to(edit tx, day)
   days = if is_past_repeat(edit tx, day, forecast) { later } else { [day] + later }
-  _ = build(edit tx, licensed, days.map(planned => DayForecast { day: planned, forecast }), day)
+  _ = build(edit tx, licensed, days.map(planned => DayForecast {
+    day: planned,
+    forecast,
+    source: day,
+  }))
 }
 
 // The day has passed, and this is already its own forecast. Planning it again would rewrite its
@@ -82,7 +190,7 @@ pub fn save_forecast(_: Station, edit tx: Tx, day: Date, forecast: Forecast) {
 fn is_past_repeat(edit tx: Tx, day: Date, forecast: Forecast) -> Bool {
   if day >= database.today(edit tx) { return false }
   saved = find(edit tx, day) else return false
-  saved.carried_from is none and saved.has_forecast(forecast)
+  saved.carried_from is none and saved.forecast() == forecast.sorted_by(given => given.hour)
 }
 
 fn days_carried_to(edit tx: Tx, source: Date) -> List<Date> {
@@ -107,9 +215,8 @@ fn forecast_days_after(edit tx: Tx, day: Date) -> List<Date> {
 // Call this when the channels change. A past day keeps the plan that it had.
 pub fn rebuild_from_today(edit tx: Tx) {
   // It builds the days that it finds, and no others, from what's saved.
-  claim before build(_, used, days, source) {
-    source is none
-      and (last licensed_channels returned saved and used == saved)
+  claim before build(_, used, days) {
+    (last licensed_channels returned saved and used == saved)
       and (last forecasts_from_today returned found and days == found)
   }
 
@@ -127,9 +234,8 @@ pub DayHour is Json
 // Returns the hours that showed a channel and now have none.
 pub fn rebuild_affected(edit tx: Tx, closure: Closure) -> List<DayHour> {
   // Of the days that it finds, it builds just those in which the closure has an hour.
-  claim before build(_, used, days, source) {
-    source is none
-      and (last licensed_channels returned saved and used == saved)
+  claim before build(_, used, days) {
+    (last licensed_channels returned saved and used == saved)
       and (last hours_from_today returned found
         and days == forecasts_by_day(found.filter(row => closure.affects(row.day))))
   }
@@ -139,7 +245,10 @@ pub fn rebuild_affected(edit tx: Tx, closure: Closure) -> List<DayHour> {
   licensed = licensed_channels(edit tx)
   earlier = hours_from_today(edit tx).filter(row => closure.affects(row.day))
   rebuilt = build(edit tx, licensed, forecasts_by_day(earlier))
-  waiting = tx.all<Date>("select day from {access.plans()} where {is_waiting}")
+  waiting = tx.all<Date>("""
+    select day from {access.plans()}
+    where carried_from is not null and day > (now() at time zone 'UTC')::date + 1
+    """)
   hours_lost(earlier, rebuilt).filter(lost => not waiting.has(lost.day))
 }
 
@@ -169,9 +278,8 @@ fn hours_lost(earlier: [HourRow], rebuilt: [HourRow]) -> List<DayHour> {
 
 // Plans a day again from its saved forecast, which it has to have.
 pub fn rebuild(edit tx: Tx, day: Date) {
-  claim before build(_, used, days, source) {
-    source is none
-      and (last licensed_channels returned saved and used == saved)
+  claim before build(_, used, days) {
+    (last licensed_channels returned saved and used == saved)
       and (last saved_forecast(_, read_day) returned forecast
         and read_day == day
         and days == [DayForecast { day, forecast }])
@@ -210,8 +318,7 @@ fn forecasts_from_today(edit tx: Tx) -> List<DayForecast> {
 }
 
 fn hours_from_today(edit tx: Tx) -> List<HourRow> {
-  today = database.today(edit tx)
-  tx.all<HourRow>("select * from {access.plan_hours()} where day >= {today} order by day")
+  tx.all<HourRow>("select * from {access.plan_hours()} where day >= {utc_today} order by day")
 }
 
 fn forecasts_by_day(rows: [HourRow]) -> List<DayForecast> {
@@ -223,29 +330,21 @@ fn forecasts_by_day(rows: [HourRow]) -> List<DayForecast> {
 
   rows
     .group_by(row => row.day)
-    .map((day, hours) => DayForecast { day, forecast: forecast_in(hours) })
+    .map((day, hours) => DayForecast { day, forecast: forecast_in(hours.map(row => row.planned)) })
 }
 
 fn saved_forecast(edit tx: Tx, day: Date) -> Forecast {
-  forecast_in(tx.all<HourRow>("select * from {access.plan_hours()} where day = {day}"))
+  forecast_in(tx.all<PlannedHour>("select * from {access.plan_hours()} where day = {day}"))
 }
 
-fn forecast_in(rows: [HourRow]) -> Forecast {
-  Forecast.of(rows.map(row => row.planned.prediction))
+fn forecast_in(hours: [PlannedHour]) -> Forecast {
+  Forecast.of(hours.map(planned => planned.prediction))
     else panic("a plan is saved with all of its hours")
 }
 
 // Saves all of the days together. With a trip to the database for each, a change of channels would
 // take long enough to lose to every upload. Returns the rows that it saved.
-//
-// `source` is the day whose new forecast they all have. Without it, a plan that was carried over
-// still is, and from the same day.
-fn build(
-  edit tx: Tx,
-  licensed: [Channel],
-  days: [DayForecast],
-  source: Date? = none,
-) -> List<HourRow> {
+fn build(edit tx: Tx, licensed: [Channel], days: [DayForecast]) -> List<HourRow> {
   // The rows that it saves are those of each day's plan in turn, under the closures that are saved.
   claim before Tx.insert_all<access.PlanHours, sql.Everyone, HourRow>(_, _, saved, _) {
     last closures_near(_, asked) returned found
@@ -262,15 +361,20 @@ fn build(
   rows = days.flat_map(given => rows_for(licensed, closures, given))
 
   // A sheet shows whole seconds, so each build of a day needs a later second than the last that
-  // could be seen.
+  // could be seen. A carried plan isn't seen until the day before its own. That may have come by a
+  // clock that was since set back, and then the last change or build seems to be in the future.
+  sources = days.map(given => given.source)
   tx.execute("""
     insert into {access.plans()} (day, built_at, carried_from)
-    select day, now(), nullif({source}::date, day) from unnest({dates}::date[]) day
+    select day,
+      case when carried_from is not null and built_at <= now()
+          and day > (select since + 1 from {access.in_step()}) then now()
+        else greatest(now(), date_trunc('second', built_at) + {1s}) end,
+      nullif(coalesce(source, carried_from), day)
+    from unnest({dates}::date[], {sources}::date[]) given (day, source)
+      left join {access.plans()} using (day)
     on conflict (day) do update
-      set built_at = case when {is_waiting} then excluded.built_at
-          else greatest(excluded.built_at, date_trunc('second', plan.built_at) + {1s}) end,
-        carried_from = nullif(coalesce({source}::date, plan.carried_from), plan.day),
-        has_alternates = true
+      set built_at = excluded.built_at, carried_from = excluded.carried_from, has_alternates = true
     """)
   tx.execute("delete from {access.plan_hours()} where day = any({dates})")
   _ = tx.insert_all(access.plan_hours(), rows)
