@@ -1117,6 +1117,45 @@ test "the database refuses a plan that's carried over from its own day, or from 
   })
 }
 
+// ## Forecasts in megahertz
+
+fn peaking_at_noon(muf_khz: Int) -> List<SentHour> {
+  var hours = steady(0, 0)
+  hours[12].muf_khz = muf_khz
+  hours
+}
+
+fn is_refused_as_megahertz(reply: Reply) -> Bool {
+  reply.status() == 400 and reply.contains("frequencies are in kilohertz")
+}
+
+test "a forecast whose highest MUF is from 1 to 99 is refused, and a blackout isn't" {
+  with_usual_channels(() => {
+    must_upload(yesterday, forecast_a())
+    before = [sheet_rows(today), sheet_rows(tomorrow)]
+    for hours in [steady(3, 9), peaking_at_noon(99), peaking_at_noon(1), steady(3000, 9)] {
+      expect is_refused_as_megahertz(upload(today, hours))
+      expect [sheet_rows(today), sheet_rows(tomorrow)] == before
+    }
+
+    for hours in [peaking_at_noon(100), steady(0, 0), steady(3, 0)] {
+      must_upload(today, hours)
+      expect pairs(today) == all_day("No eligible channel/No alternate")
+    }
+  })
+}
+
+test "a forecast in megahertz that's already saved stays, and is still rebuilt" {
+  with_server(() => {
+    commit([
+      "insert into plan values ('2027-03-01', now())",
+      "insert into plan_hour select '2027-03-01', generate_series(0, 23), 3, 9",
+    ])
+    expect put_channels([7]).status() == 200
+    expect sheet_lines(today)[0] == "00:00|7|No alternate|3|7|9"
+  })
+}
+
 // ## Past days
 
 const without_7120: List<Int> = [3600, 5357, 7100, 10_130]
