@@ -58,6 +58,19 @@ proof fn next_hour_adds(predictions: [Prediction], hour: Int) {
   if predictions.size > 0 { next_hour_adds(predictions[..predictions.size - 1], hour) }
 }
 
+// A forecast that may be saved now. One that's already saved needn't be like this.
+pub type NewForecast = Forecast
+  where not seems_in_megahertz(it), "has a highest MUF under 100, but frequencies are in kilohertz"
+
+// A MUF of 0 all day is a blackout.
+fn seems_in_megahertz(predictions: [Prediction]) -> Bool {
+  claim result
+    == (predictions.any(given => given.muf_khz >= 1)
+      and predictions.all(given => given.muf_khz <= 99))
+
+  predictions.map(given => given.muf_khz).max() is some(1..=99)
+}
+
 // The channel is none if no channel is eligible, and the alternate is none unless two are.
 pub data PlannedHour { prediction: Prediction, channel_khz: Channel?, alternate_khz: Channel? }
 pub PlannedHour is Row

@@ -16,7 +16,7 @@ import ./carry
 import ./choice { Channel }
 import ./closure { Closure }
 import ./database
-import ./day_plan { Forecast, PlannedHour, Prediction }
+import ./day_plan { Forecast, NewForecast, PlannedHour, Prediction }
 
 // The hours are in order. A day that had passed before alternates were introduced has none
 // recorded. `carried_from` is none if the day has its own forecast.
@@ -156,7 +156,7 @@ fn Plan.follows(self, licensed: [Channel], closures: [Closure], given: DayForeca
 }
 
 // Replaces any earlier forecast for the day, and carries it over to the days that follow.
-pub fn save_forecast(_: Station, edit tx: Tx, day: Date, forecast: Forecast) {
+pub fn save_forecast(_: Station, edit tx: Tx, day: Date, forecast: NewForecast) {
   // The day, unless it's past and already has this forecast, and those that it's carried over to
   // are planned from this forecast, and from the channels that are saved.
   claim before build(_, used, days) {
