@@ -35,6 +35,8 @@ from the hour's lowest usable frequency (LUF) up to its maximum usable frequency
 - A channel is 1 to 1,000,000 kHz, and a LUF or a MUF is 0 to 1,000,000 kHz. The net may have up to
   1,000 channels, or none. One that's listed twice counts once.
 - A forecast whose LUF is above its MUF is a blackout and not a mistake. That hour has no channel.
+- A forecast in megahertz gets its 400 even if it's a past day's own, sent again. One that was saved
+  before that limit stays, and is planned and carried over like any other.
 - A forecast that lacks an hour or repeats one is refused whole, and the earlier one stays.
 - A forecast may be for a past day, or for one up to 366 days ahead. Either is planned with the
   channels that are licensed when it's uploaded, and obeys every closure that hasn't been lifted, even

@@ -11,6 +11,9 @@ A day's plan is built when its forecast is uploaded, and again when the channels
 of any of its hours is made or lifted. The next day's is also rebuilt every night. NOTES.md has the
 finer rules.
 
+A forecast whose highest MUF of the day is from 1 to 99 is taken to be in megahertz. It's refused with
+400, and changes nothing. A MUF of 0 all day is a blackout, and is accepted.
+
 If today or tomorrow has no forecast, the latest one from the three days before it is carried over, and
 the page and the sheet say from which day. It's planned with the channels that are licensed now, and
 the later day's closures.

@@ -7,7 +7,7 @@ import server/http
 import server/verbs { Verbs }
 import ./access { Station }
 import ./database { Day }
-import ./day_plan { Forecast }
+import ./day_plan { NewForecast }
 import ./plans
 
 pub fn add_routes(edit router: http.Router<Text>) {
@@ -18,7 +18,7 @@ pub fn add_routes(edit router: http.Router<Text>) {
 // This bounds the plans that one change of channels has to rebuild.
 const max_days_ahead = 366
 
-data Upload is Json { hours: Forecast }
+data Upload is Json { hours: NewForecast }
 
 fn upload(station: Station, edit tx: Tx, day: Day, new: Upload) {
   claim before plans.save_forecast { plans.catch_up returned _ }

@@ -1216,7 +1216,6 @@ test "the lowest and the highest frequencies are accepted, and shown on the page
   // Each has a LUF, a MUF, the target, the channel and the alternate.
   cases: List<(Int, Int, Int, Int?, Int?)> = [
     (0, 0, 0, none, none),
-    (0, 1, 0, 1, none),
     (0, 1_000_000, 850_000, 1_000_000, 1),
     (1_000_000, 1_000_000, 850_000, 1_000_000, none),
     (1_000_000, 0, 0, none, none),
@@ -1237,6 +1236,14 @@ test "the lowest and the highest frequencies are accepted, and shown on the page
       expect sheet_rows(today)[1..].map(row => row[2..7].join("|"))
         == all_day("{on_sheet}|{window}")
     }
+
+    // A MUF of 1 needs a higher one in another hour.
+    var hours = steady(0, 1)
+    hours[23].muf_khz = 100
+    must_upload(today, hours)
+    expect pairs(today) == all_day("1/No alternate")
+    expect page_rows("/")[..23].all(row => row[3..].join("|") == "0|0|1")
+    expect sheet_rows(today)[1..24].all(row => row[4..7].join("|") == "0|0|1")
   })
 }
 
@@ -2242,12 +2249,14 @@ fn Model.act(edit self, action: Action) {
       expect put_channels(@licensed).status() == 200
     }
     :forecast(number, luf, muf) => {
-      hours = List.filled_by(24, hour => SentHour {
+      var hours = List.filled_by(24, hour => SentHour {
         hour,
         luf_khz: (luf + hour) % 8 * @scale,
         muf_khz: (muf + hour) % 24 * @scale,
       })
 
+      // A highest MUF of 23 would be taken for megahertz.
+      hours[23 - muf].muf_khz = max(23 * @scale, 100)
       @upload(number, hours)
     }
     :resend(position) => if not @forecasts.is_empty() {
@@ -2382,15 +2391,15 @@ fn compare_with_model(actions: [Action], is_spread: Bool, stocked: Stock) {
 
 test "a reader gets one whole plan while the channels change twice and a forecast arrives" {
   set_time_limit(2m)
-  lists: List<List<Int>> = [[7, 15], [8, 16], [9, 17]]
-  forecasts = [steady(2, 10), steady(2, 20)]
+  lists: List<List<Int>> = [[70, 150], [80, 160], [90, 170]]
+  forecasts = [steady(20, 100), steady(20, 200)]
   with_server(() => {
-    expect put_channels([7, 15]).status() == 200
+    expect put_channels([70, 150]).status() == 200
     expect upload(today, forecasts[0]).status() == 204
 
     replies = simulate(only: [], () => tasks.map_index(4, caller => match caller {
-      0 => put_channels([8, 16])
-      1 => put_channels([9, 17])
+      0 => put_channels([80, 160])
+      1 => put_channels([90, 170])
       2 => upload(today, forecasts[1])
       else => anonymous().get("/plans/{today}/sheet.csv")
     }))
@@ -2401,9 +2410,9 @@ test "a reader gets one whole plan while the channels change twice and a forecas
 
     // One list wins whole, and the plan follows it and the new forecast.
     listed = listed_channels()
-    expect listed == "[8,16]" or listed == "[9,17]"
+    expect listed == "[80,160]" or listed == "[90,170]"
     expect sheet_lines(today)
-      == model_plan(lists[if listed == "[8,16]" { 1 } else { 2 }], forecasts[1])
+      == model_plan(lists[if listed == "[80,160]" { 1 } else { 2 }], forecasts[1])
   })
 }
 
