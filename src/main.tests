@@ -883,6 +883,7 @@ fn carried_from(day: Str) -> Text {
 
 fn forecast_a() -> List<SentHour> { steady(3000, 9000) }  // 7120/5357
 fn forecast_b() -> List<SentHour> { steady(3000, 6000) }  // 5357/3600
+fn forecast_c() -> List<SentHour> { steady(7110, 9000) }  // 7120/No alternate
 
 fn with_usual_channels(scene: fn()) {
   with_server(() => {
@@ -1103,6 +1104,21 @@ test "a closure's reply counts the hours of a plan that's carried over, but only
     must_upload(yesterday, steady(7110, 9000))
     expect close(SentClosure { ..endless(7120), hours: 1 }).json_at("hours_lost")
       == `[{"day":"2027-03-01","hour":22},{"day":"2027-03-02","hour":22}]`
+  })
+}
+
+test "a closure's reply counts the days after tomorrow that a forecast will be carried over to" {
+  with_usual_channels(() => {
+    must_upload(today, forecast_c())
+    sent = SentClosure { first_day: day_3, last_day: none, start_hour: 5, hours: 1 }
+    reply = close(sent)
+    expect reply.json_at("hours_lost")
+      == `[{"day":"2027-03-03","hour":5},{"day":"2027-03-04","hour":5}]`
+    expect has_no_plan(day_3) and has_no_plan(day_4)
+
+    expect lift(reply.int_at("id")).status() == 204
+    must_upload(day_4, forecast_a())
+    expect close(sent).json_at("hours_lost") == `[{"day":"2027-03-03","hour":5}]`
   })
 }
 
