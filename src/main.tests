@@ -2320,9 +2320,10 @@ fn Model.close(edit self, spell: Spell) {
   @closures.push(ModelClosure { id: reply.int_at("id"), khz, closed })
   @replan()
 
+  // Every day that will have a plan counts, even if it isn't shown yet.
   var lost = List<Text>()
   for number, day in model_days {
-    earlier = before.shown(number) else continue
+    earlier = before.planned.get(number) else continue
     for hour, line in @planned[number].lines {
       if line.contains("No eligible") and not earlier.lines[hour].contains("No eligible") {
         lost.push(json.object().put("day", day).put("hour", hour).finish())

@@ -240,6 +240,13 @@ pub fn rebuild_affected(edit tx: Tx, closure: Closure) -> List<DayHour> {
         and days == forecasts_by_day(found.filter(row => closure.affects(row.day))))
   }
 
+  // No hour that loses its channel in those builds goes unreported.
+  claim if succeeds {
+    last hours_from_today returned found
+      and (last build returned saved
+        and result == hours_lost(found.filter(row => closure.affects(row.day)), saved))
+  }
+
   claim if succeeds { build returned _ }
 
   licensed = licensed_channels(edit tx)
