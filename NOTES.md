@@ -83,7 +83,9 @@ from the hour's lowest usable frequency (LUF) up to its maximum usable frequency
 - A reason is 1 to 200 Unicode code points. It can't have a NUL, which Postgres can't store.
 - Closing or lifting rebuilds the plans for today and later in which the closure covers an hour, even
   if their channels don't change. Every other plan keeps its "Built" time.
-- `hours_lost` has the hours of those plans that had a channel and now have none, in time order.
+- `hours_lost` has the hours of those plans that had a channel and now have none, in time order. It
+  counts each day after tomorrow to which a saved forecast will be carried over if no other arrives,
+  though that day gets 404 until it's tomorrow.
 - The page of a plan for today or later lists the closures that cover any of its hours, oldest first,
   each with its channel, the start of each hour that's closed on that day, and its reason as typed.
 

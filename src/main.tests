@@ -663,7 +663,10 @@ test "a closure's reply gives the hours that lost their last channel, in time or
     daily = SentClosure { first_day: yesterday, last_day: none, start_hour: 23, hours: 2 }
     expect close(daily).json_at("hours_lost")
       == `[{"day":"2027-03-01","hour":0},{"day":"2027-03-01","hour":23},`
-        + `{"day":"2027-03-04","hour":0},{"day":"2027-03-04","hour":23}]`
+        + `{"day":"2027-03-04","hour":0},{"day":"2027-03-04","hour":23},`
+        + `{"day":"2027-03-05","hour":0},{"day":"2027-03-05","hour":23},`
+        + `{"day":"2027-03-06","hour":0},{"day":"2027-03-06","hour":23},`
+        + `{"day":"2027-03-07","hour":0},{"day":"2027-03-07","hour":23}]`
   })
 }
 
@@ -1099,11 +1102,12 @@ test "a day's first upload isn't replaced by the day before's, even if they arri
   })
 }
 
-test "a closure's reply counts the hours of a plan that's carried over, but only if it's shown" {
+test "a closure's reply counts the hours of a plan that's carried over" {
   with_usual_channels(() => {
     must_upload(yesterday, steady(7110, 9000))
     expect close(SentClosure { ..endless(7120), hours: 1 }).json_at("hours_lost")
-      == `[{"day":"2027-03-01","hour":22},{"day":"2027-03-02","hour":22}]`
+      == `[{"day":"2027-03-01","hour":22},{"day":"2027-03-02","hour":22},`
+        + `{"day":"2027-03-03","hour":22}]`
   })
 }
 

@@ -231,7 +231,7 @@ pub data DayHour { day: Date, hour: Hour }
 pub DayHour is Json
 
 // Call this when a closure is added or lifted. Every other plan keeps the time of its build.
-// Returns the hours that showed a channel and now have none.
+// Returns the hours that had a channel and now have none, even in a plan that isn't shown yet.
 pub fn rebuild_affected(edit tx: Tx, closure: Closure) -> List<DayHour> {
   // Of the days that it finds, it builds just those in which the closure has an hour.
   claim before build(_, used, days) {
@@ -252,11 +252,7 @@ pub fn rebuild_affected(edit tx: Tx, closure: Closure) -> List<DayHour> {
   licensed = licensed_channels(edit tx)
   earlier = hours_from_today(edit tx).filter(row => closure.affects(row.day))
   rebuilt = build(edit tx, licensed, forecasts_by_day(earlier))
-  waiting = tx.all<Date>("""
-    select day from {access.plans()}
-    where carried_from is not null and day > (now() at time zone 'UTC')::date + 1
-    """)
-  hours_lost(earlier, rebuilt).filter(lost => not waiting.has(lost.day))
+  hours_lost(earlier, rebuilt)
 }
 
 fn hours_lost(earlier: [HourRow], rebuilt: [HourRow]) -> List<DayHour> {
