@@ -1137,6 +1137,99 @@ test "the database refuses a plan that's carried over from its own day, or from 
   })
 }
 
+// ## A closure that's sent again
+
+fn radar() -> SentClosure {
+  SentClosure { first_day: today, last_day: today, start_hour: 10, hours: 2, reason: "Radar" }
+}
+
+test "a closure that's sent again gets the same reply and changes nothing, so one lifting ends it" {
+  with_usual_channels(() => {
+    must_upload(today, forecast_c())
+    first = close(radar())
+    expect first.status() == 201
+    expect first.json_at("hours_lost")
+      == `[{"day":"2027-03-01","hour":10},{"day":"2027-03-01","hour":11}]`
+    (id, sheet) = (first.int_at("id"), sheet_rows(today))
+
+    kill()
+    start([])
+    again = close(radar())
+    expect again.status() == 200 and again.body == first.body
+    expect reply_type(again) == "application/json"
+    expect listed_ids() == [id] and sheet_rows(today) == sheet
+
+    expect lift(id).status() == 204 and pairs(today) == all_day("7120/No alternate")
+    second = must_close(radar())
+    other = close(SentClosure { ..radar(), reason: "radar" })
+    expect other.status() == 201 and id < second < other.int_at("id")
+    expect other.json_at("hours_lost") == "[]"
+
+    // Those hours would now have no channel even without it.
+    expect close(radar()).json_at("hours_lost") == "[]"
+  })
+}
+
+test "a closure that differs in any one field is another closure" {
+  with_usual_channels(() => {
+    for sent in [
+      radar(),
+      SentClosure { ..radar(), channel_khz: 7100 },
+      SentClosure { ..radar(), first_day: yesterday },
+      SentClosure { ..radar(), last_day: tomorrow },
+      SentClosure { ..radar(), last_day: none },
+      SentClosure { ..radar(), start_hour: 11 },
+      SentClosure { ..radar(), hours: 3 },
+      SentClosure { ..radar(), reason: "Radar " },
+    ] {
+      _ = must_close(sent)
+    }
+  })
+}
+
+test "a closure that's sent eight times at once is saved once, and is known even at the limit" {
+  set_time_limit(2m)
+  with_usual_channels(() => {
+    replies = tasks.map_index(8, _ => close(endless(7120)))
+    [id] = listed_ids() else panic("there isn't just one closure")
+    expect replies.map(reply => reply.status()).sorted() == List.filled(7, 200) + [201]
+    expect replies.all(reply => reply.int_at("id") == id)
+
+    with_null = json.encode(SentClosure { ..endless(7120), last_day: "x" }).replace(`"x"`, "null")
+    expect coordinator().post("/closures", with_null).status() == 200
+
+    for n in 0..199 {
+      _ = must_close(SentClosure { ..endless(7120), reason: "Radar {n}" })
+    }
+
+    for channels in [usual_channels, without_7120] {
+      expect put_channels(channels).status() == 200
+      again = close(endless(7120))
+      expect again.status() == 200 and again.int_at("id") == id
+      expect close(endless(7100)).status() == 400
+    }
+  })
+}
+
+test "twins that are already saved stay, and the oldest answers" {
+  with_usual_channels(() => {
+    for _ in 0..2 {
+      commit([
+        "insert into closure values (default, 7120, '2027-03-01', '2027-03-01', 10, 2, 'Radar')",
+      ])
+    }
+
+    must_upload(today, forecast_c())
+    oldest = close(radar())
+    expect oldest.status() == 200 and oldest.int_at("id") == 1 and listed_ids() == [1, 2]
+    expect oldest.json_at("hours_lost") == "[]"
+
+    expect lift(1).status() == 204
+    twin = close(radar())
+    expect twin.status() == 200 and twin.int_at("id") == 2 and twin.int_at("hours_lost.size") == 2
+  })
+}
+
 // ## Forecasts in megahertz
 
 fn peaking_at_noon(muf_khz: Int) -> List<SentHour> {
