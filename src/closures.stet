@@ -55,6 +55,11 @@ fn close(coordinator: Coordinator, edit tx: Tx, new: Closure) -> Created<Closed>
   claim before insert_closure(_, _, saved) { check_allowed(_, saved) returned _ }
   claim before insert_closure { plans.catch_up returned _ }
 
+  // It's never saved beside a twin, which would keep the channel closed once this one is lifted.
+  claim before insert_closure(_, _, saved) {
+    last current_closures returned current and current.all(other => other.closure.value != saved)
+  }
+
   plans.catch_up(edit tx)
   check_allowed(edit tx, new)
   id = insert_closure(coordinator, edit tx, new)

@@ -2251,6 +2251,7 @@ type Action =
   | forecast(DayNumber, SmallKhz, SmallKhz)
   | resend(Position)
   | close(Spell)
+  | close_again(Position)
   | lift(Position)
   | skip(Shifts)
   | set_back(ShiftsBack)
@@ -2271,7 +2272,7 @@ fn model_choice(sent: SentHour, is_allowed: fn(Int) -> Bool) -> Int? {
 }
 
 // It lists every hour that's closed, counted from the start of yesterday.
-data ModelClosure { id: Int, khz: Int, closed: List<Int> }
+data ModelClosure { id: Int, khz: Int, spell: Spell, closed: List<Int> }
 
 fn model_hours(spell: Spell) -> List<Int> {
   var closed = List<Int>()
@@ -2376,7 +2377,16 @@ fn Model.act(edit self, action: Action) {
       number = @forecasts.keys()[position % @forecasts.size]
       @upload(number, copy @forecasts[number])
     }
-    :close(spell) => @close(spell)
+    :close(spell) => {
+      @close(
+        if @licensed.is_empty() { 1 } else { @licensed[spell.channel % @licensed.size] },
+        spell,
+      )
+    }
+    :close_again(position) => if not @closures.is_empty() {
+      made = copy @closures[position % @closures.size]
+      @close(made.khz, made.spell)
+    }
     :lift(position) => if not @closures.is_empty() {
       expect lift(@closures.remove(position % @closures.size).id).status() == 204
     }
@@ -2398,8 +2408,8 @@ fn Model.act(edit self, action: Action) {
   @replan()
 }
 
-fn Model.close(edit self, spell: Spell) {
-  khz = if @licensed.is_empty() { 1 } else { @licensed[spell.channel % @licensed.size] }
+fn Model.close(edit self, khz: Int, drawn: Spell) {
+  spell = Spell { ..drawn, channel: 0 }  // Two positions can pick the same channel.
   reply = close(SentClosure {
     channel_khz: khz,
     first_day: model_days[spell.first],
@@ -2409,20 +2419,29 @@ fn Model.close(edit self, spell: Spell) {
   })
 
   closed = model_hours(spell)
-  is_allowed = @licensed.has(khz) and @is_current(closed)
-  expect reply.status() == if is_allowed { 201 } else { 400 }
-  if not is_allowed { return }
+  if @is_current(closed) and @closures.any(made => made.khz == khz and made.spell == spell) {
+    expect reply.status() == 200
+  } else if @is_current(closed) and @licensed.has(khz) {
+    expect reply.status() == 201
+    @closures.push(ModelClosure { id: reply.int_at("id"), khz, spell, closed })
+    @replan()
+  } else {
+    expect reply.status() == 400
+    return
+  }
 
-  before = copy self
-  @closures.push(ModelClosure { id: reply.int_at("id"), khz, closed })
-  @replan()
+  // Lifting the id in the reply ends it, however often it was sent.
+  var without = copy self
+  without.closures.retain(made => made.id != reply.int_at("id"))
+  without.replan()
+  expect without.closures.all(made => made.khz != khz or made.spell != spell)
 
   // Every day that will have a plan counts, even if it isn't shown yet.
   var lost = List<Text>()
   for number, day in model_days {
-    earlier = before.planned.get(number) else continue
+    otherwise = without.planned.get(number) else continue
     for hour, line in @planned[number].lines {
-      if line.contains("No eligible") and not earlier.lines[hour].contains("No eligible") {
+      if line.contains("No eligible") and not otherwise.lines[hour].contains("No eligible") {
         lost.push(json.object().put("day", day).put("hour", hour).finish())
       }
     }
