@@ -1,7 +1,11 @@
 # Notes
 
 ## Open questions about the spec
-None.
+- Should lifting a closure also lift a twin that an earlier version saved? The ticket says that such
+  twins stay, but also that one lifting ends a closure however often it's sent. For now a lifting removes
+  just its own id, so rule 13 holds for what's sent from this version on.
+- Should a clock that's set back by months or years rewrite every day since? The ticket says that any day
+  which stops being past follows the present channels, so it does, and those days' old sheets are lost.
 
 ## Rules that must always hold
 A channel is *eligible* in an hour if it's licensed, no closure of it covers that hour, and it lies
@@ -26,6 +30,7 @@ from the hour's lowest usable frequency (LUF) up to its maximum usable frequency
 10. A day that has its own forecast never shows another day's.
 11. A plan that's carried over always says so, and from which day, on both the page and the sheet.
 12. While a day is past, only a new forecast of its own changes its plan.
+13. However often I send a closure, one lifting ends it.
 
 ## Other rules
 - Days and hours are UTC, so every day has 24 hours.
@@ -74,11 +79,14 @@ from the hour's lowest usable frequency (LUF) up to its maximum usable frequency
 - On each day from `first_day` to `last_day`, a closure closes its channel at `start_hour` for `hours`
   hours, running on past midnight. If `last_day` is left out or null, that goes on until it's lifted,
   and replies leave it out.
-- Closures may overlap, and they outlast changes to the list of channels. A request that's sent twice
-  makes two closures.
+- Closures may overlap, and they outlast changes to the list of channels.
+- A request with the same channel, days, start hour, hours and reason as a current closure changes
+  nothing. It gets 200 and that closure's reply, even at the limit or if the channel has been withdrawn.
+  Its `hours_lost` has the hours that have no channel and would have one without that closure.
+- Twins that an earlier version saved stay, and the oldest answers. Each is lifted by its own id.
 - A closure is current if it's not lifted and covers an hour of today, even one that's over, or of a
   later day. One that's no longer current isn't listed, but can still be lifted.
-- A closure is refused with 400 for a bad field, a last day before the first, a channel that isn't
+- A new closure is refused with 400 for a bad field, a last day before the first, a channel that isn't
   licensed, if it wouldn't be current, or if it would make more than 200 current.
 - A reason is 1 to 200 Unicode code points. It can't have a NUL, which Postgres can't store.
 - Closing or lifting rebuilds the plans for today and later in which the closure covers an hour, even

@@ -5,7 +5,7 @@ import json { Json }
 import sql { Row }
 import time { Date }
 import server/db { Tx }
-import server/http { Anyone, Created }
+import server/http { Anyone }
 import server/row
 import server/verbs { Verbs }
 import ./access { Coordinator }
@@ -45,15 +45,26 @@ fn current_closures(edit tx: Tx, today: Date) -> List<SavedClosure> {
     .filter(saved => saved.closure.value.is_current(today))
 }
 
-fn close(coordinator: Coordinator, edit tx: Tx, new: Closure) -> Created<Closed> {
+// A request that matches a current closure changes nothing, since its first reply may have been
+// lost.
+fn close(coordinator: Coordinator, edit tx: Tx, new: Closure) -> http.Response {
   // The plans are rebuilt once the closure has been saved, and a failure isn't hidden.
   claim if succeeds {
     after insert_closure(_, _, saved) returned _ { plans.rebuild_affected(_, saved) returned _ }
   }
 
-  claim if succeeds { insert_closure(closure: new) returned _ }
-  claim before insert_closure(_, _, saved) { check_allowed(_, saved) returned _ }
+  claim if succeeds {
+    insert_closure(closure: new) returned _
+      or (last current_closures returned current
+        and current.any(other => other.closure.value == new))
+  }
+
   claim before insert_closure { plans.catch_up returned _ }
+  claim before insert_closure(_, _, saved) {
+    (last plans.licensed_channels returned licensed and licensed.has(saved.channel_khz))
+      and (last database.today returned day and saved.is_current(day))
+      and (last current_closures returned current and current.size < 200)
+  }
 
   // It's never saved beside a twin, which would keep the channel closed once this one is lifted.
   claim before insert_closure(_, _, saved) {
@@ -61,29 +72,37 @@ fn close(coordinator: Coordinator, edit tx: Tx, new: Closure) -> Created<Closed>
   }
 
   plans.catch_up(edit tx)
-  check_allowed(edit tx, new)
-  id = insert_closure(coordinator, edit tx, new)
-  hours_lost = plans.rebuild_affected(edit tx, new)
-  Created(Closed { saved: Flat(SavedClosure { id, closure: Flat(new) }), hours_lost })
-}
-
-fn check_allowed(edit tx: Tx, new: Closure) {
-  claim if succeeds {
-    (last plans.licensed_channels returned licensed and licensed.has(new.channel_khz))
-      and (last database.today returned day and new.is_current(day))
-      and (last current_closures returned current and current.size < 200)
+  today = database.today(edit tx)
+  current = current_closures(edit tx, today)
+  if current.first_where(saved => saved.closure.value == new) is some(same) {
+    return closed_reply(200, same.id, new, plans.hours_lost_to(edit tx, new))
   }
 
+  check_allowed(edit tx, new, today, current.size)
+  id = insert_closure(coordinator, edit tx, new)
+  closed_reply(201, id, new, plans.rebuild_affected(edit tx, new))
+}
+
+fn closed_reply(
+  status: u16,
+  id: Int,
+  closure: Closure,
+  hours_lost: List<DayHour>,
+) -> http.Response {
+  saved = SavedClosure { id, closure: Flat(closure) }
+  http.json(status, json.encode(Closed { saved: Flat(saved), hours_lost }))
+}
+
+fn check_allowed(edit tx: Tx, new: Closure, today: Date, current_count: Int) {
   if not plans.licensed_channels(edit tx).has(new.channel_khz) {
     fail error.bad_request("that channel isn't licensed")
   }
 
-  today = database.today(edit tx)
   if not new.is_current(today) {
     fail error.bad_request("that closure covers no hour of today or a later day")
   }
 
-  if current_closures(edit tx, today).size >= max_current {
+  if current_count >= max_current {
     fail error.bad_request("there can't be more than {max_current} current closures")
   }
 }

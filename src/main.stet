@@ -45,8 +45,7 @@ claim never uses plans.build except [
 ]
 
 fn add_routes(edit router: http.Router<Text>, rebuild_hour: Hour) {
-  // A write is safe to repeat without a key. A closure that's sent twice is listed twice, but
-  // closes no more hours.
+  // Every write is safe to repeat without a key.
   router.ignore_idempotency_keys()
 
   channels.add_routes(edit router)

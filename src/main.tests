@@ -579,6 +579,11 @@ data SentClosure is Json {
 
 fn evening() -> SentClosure { SentClosure { last_day: tomorrow } }
 
+// Each number gives another closure of the same hours.
+fn evening_number(number: Int) -> SentClosure {
+  SentClosure { ..evening(), reason: "Station {number}" }
+}
+
 fn close(sent: SentClosure) -> Reply { coordinator().post("/closures", json.encode(sent)) }
 
 // Returns the new closure's id.
@@ -654,7 +659,7 @@ test "a closure's reply gives the hours that lost their last channel, in time or
     expect upload(tomorrow, hours).status() == 204
     expect close(evening()).json_at("hours_lost") == `[{"day":"2027-03-02","hour":23}]`
     expect pairs(tomorrow)[23] == "No eligible channel/No alternate"
-    expect close(evening()).json_at("hours_lost") == "[]"
+    expect close(evening_number(2)).json_at("hours_lost") == "[]"
 
     for day in [day_4, today, yesterday] {
       expect upload(day, steady(7110, 9000).reversed()).status() == 204
@@ -752,16 +757,17 @@ test "there can be 200 current closures, even if several race for the last place
   with_server(() => {
     expect put_channels(usual_channels).status() == 200
     var ids: List<Int> = [must_close(SentClosure { first_day: today, last_day: today, hours: 2 })]
-    for _ in 1..199 { ids.push(must_close(evening())) }
+    for number in 1..199 { ids.push(must_close(evening_number(number))) }
     expect listed_ids() == ids
 
-    expect tasks.map_index(3, _ => close(evening()).status()).sorted() == [201, 400, 400]
+    expect tasks.map_index(3, at => close(evening_number(199 + at)).status()).sorted()
+      == [201, 400, 400]
     expect close(evening()).contains("more than 200 current")
     expect listed_ids().size == 200
 
     // One that has run out doesn't count.
     move_clock(24h)
-    expect close(evening()).status() == 201 and close(evening()).status() == 400
+    expect close(evening()).status() == 201 and close(evening_number(0)).status() == 400
   })
 }
 
@@ -1198,9 +1204,7 @@ test "a closure that's sent eight times at once is saved once, and is known even
     with_null = json.encode(SentClosure { ..endless(7120), last_day: "x" }).replace(`"x"`, "null")
     expect coordinator().post("/closures", with_null).status() == 200
 
-    for n in 0..199 {
-      _ = must_close(SentClosure { ..endless(7120), reason: "Radar {n}" })
-    }
+    for n in 0..199 { _ = must_close(evening_number(n)) }
 
     for channels in [usual_channels, without_7120] {
       expect put_channels(channels).status() == 200

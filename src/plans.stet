@@ -255,6 +255,19 @@ pub fn rebuild_affected(edit tx: Tx, closure: Closure) -> List<DayHour> {
   hours_lost(earlier, rebuilt)
 }
 
+// Returns the hours from today on that have no channel, and would have one without this closure,
+// which is saved. If it has a twin, there are none.
+pub fn hours_lost_to(edit tx: Tx, closure: Closure) -> List<DayHour> {
+  saved = hours_from_today(edit tx).filter(row => closure.affects(row.day))
+  if saved.is_empty() { return [] }
+
+  licensed = licensed_channels(edit tx)
+  days = forecasts_by_day(saved)
+  var others = closures_near(edit tx, days.map(given => given.day))
+  _ = others.remove(others.find(closure) else panic("a closure is near the days that it affects"))
+  hours_lost(days.flat_map(given => rows_for(licensed, others, given)), saved)
+}
+
 fn hours_lost(earlier: [HourRow], rebuilt: [HourRow]) -> List<DayHour> {
   // It lists an hour if that had a channel and now has none, and only then.
   claim every lost: DayHour {
