@@ -130,6 +130,7 @@ def run():
     # The last closure that's allowed covers every hour of every plan.
     whole_year = {"channel_khz": channels[0], "first_day": str(today), "start_hour": 0, "hours": 24, "reason": "Radar"}
     last_id = timed("made the 200th closure", lambda: close(whole_year))
+    assert timed("sent it again", lambda: close(whole_year)) == last_id
     assert len(json.loads(call("GET", "/closures"))["closures"]) == 200
     assert call("GET", f"/plans/{today + datetime.timedelta(31)}").count("<li>") > 190
     check_sheets(channels, forecasts, closures + [whole_year])
