@@ -189,7 +189,7 @@ pub fn save_forecast(_: Station, edit tx: Tx, day: Date, forecast: NewForecast) 
 // record with today's channels.
 fn is_past_repeat(edit tx: Tx, day: Date, forecast: Forecast) -> Bool {
   if day >= database.today(edit tx) { return false }
-  saved = find(edit tx, day) else return false
+  [saved] = saved_plans(edit tx, day, day) else return false
   saved.carried_from is none and saved.forecast() == forecast.sorted_by(given => given.hour)
 }
 
