@@ -18,6 +18,10 @@ If today or tomorrow has no forecast, the latest one from the three days before 
 the page and the sheet say from which day. It's planned with the channels that are licensed now, and
 the later day's closures.
 
+A past day keeps the plan that it ended with, even one that was carried over, until it gets a different
+forecast of its own. If the database's clock is set back, a day that stops being past catches up with
+the present channels, closures and forecast. Its page and sheet may answer 503 for up to a minute first.
+
 ## Running it
 It needs Postgres 14 or later. This builds it, and serves it at http://127.0.0.1:8080 on a
 development database, or on the one that `DATABASE_URL` names:
@@ -37,7 +41,9 @@ Once it prints `ready`, enter the channels, upload a forecast for today, and rea
     curl 127.0.0.1:8080/plans/$today/sheet.csv
 
 This closes 7100 kHz from 22:00 to 02:00 each night until it's lifted, or up to a `last_day` if you
-add one. The reply has the closure's `id`, and the `hours_lost` that it leaves with no channel.
+add one. The reply has the closure's `id`, and the `hours_lost` that it leaves with no channel. A 503
+may come after a change was saved, so it's safe to send a closure again: one that's already current gets
+200 in place of 201, and changes nothing.
 
     curl 127.0.0.1:8080/closures -H "Authorization: Bearer $COORDINATOR_TOKEN" --json \
       '{"channel_khz": 7100, "first_day": "'$today'", "start_hour": 22, "hours": 4, "reason": "Broadcaster"}'
@@ -65,9 +71,9 @@ add one. The reply has the closure's `id`, and the `hours_lost` that it leaves w
 
 It speaks plain HTTP, so put it behind a proxy with TLS before the tokens cross a network.
 
-The first start of this version carries over the forecasts that are already saved, and adds alternates
-to the plans for today and later if they have none. Stop any earlier version first, since it would show
-a plan that's carried over as the day's own. It won't start on that database again.
+The first start of this version carries over the forecasts that are already saved, adds alternates to
+the plans for today and later if they have none, and mends any of those plans that's out of date. Stop
+any earlier version before an upgrade. It won't start on that database again.
 
 ## What's proved, and what's tested
 **Proved of planning,** for any channels, closures and forecast that the code is given:
@@ -84,21 +90,28 @@ a plan that's carried over as the day's own. It won't start on that database aga
 - The check on a forecast's hours passes if it has each of the 24 once, and only then.
 - A plan has each of the 24 hours once, and each is planned by its own prediction.
 - A forecast is carried over to each of the next three days that hasn't passed, stopping at the first
-  that has its own. Finding which days have their own is only tested, and so is showing a carried plan
-  only today and tomorrow.
+  that has its own. Finding which days have their own is only tested, and so is hiding a carried plan
+  until it's tomorrow's.
+- The check for megahertz refuses a forecast if its highest MUF is from 1 to 99, and only then.
 
 **Proved of saving,** for every route and job, including any that's added later:
-- Apart from migrations, the app writes its tables in just four places: where it replaces the
-  channels, adds a closure, lifts one, and saves plans.
+- Apart from migrations, the app writes its tables in just five places: where it replaces the
+  channels, adds a closure, lifts one, saves plans, and records the first day that has had every change.
 - Saving a forecast plans just its own day and the days that it's carried over to, all from that
-  forecast.
+  forecast. It leaves out its own day if that's found to be past and to have this forecast already.
+  Finding that is only tested.
 - A change of channels only succeeds if it rebuilds the plans for today and later, each from the saved
   channels and that plan's saved forecast.
 - Closing or lifting only succeeds if it rebuilds, in the same way, just those of them in which the
   closure covers an hour.
 - A closure is only saved if it's current, its channel is licensed, and the count of current closures is
-  under 200. Counting them is only tested.
+  under 200, and none of them is the same as it. Finding the current ones is only tested.
+- A new closure's rebuild reports every hour that had a channel and now has none.
 - The 24 hours that are sent to the database for a day are its plan, under the saved closures.
+
+**Proved of a clock that's set back:** each of the four routes that write first rebuilds the plans that
+are found to be out of date, and a day that may have missed a change is only shown if it's found to be
+right. Finding which plans are out of date is only tested.
 
 These proofs stop at the database. They take on trust that it returns the right channels, closures,
 forecasts and date, and that each write changes the right rows. They don't cover a plan's "Carried over
@@ -108,7 +121,7 @@ or only tested, as listed below.
 **Proved of access:** the check for a coordinator admits the caller who signed in as the coordinator
 and nobody else, and likewise for the station. Telling who a token belongs to is only tested.
 
-**Checked at run time.** A request's numbers and hours are checked as it's read. Postgres refuses to
+**Checked at run time.** A request's numbers, hours and units are checked as it's read. Postgres refuses to
 commit any of these, whether it comes from the server or from another program:
 - A channel or an alternate outside its hour's LUF and MUF.
 - A plan that's marked as carried over from any day but the three before it.
@@ -129,8 +142,9 @@ it names. Those are only tested.
   day that was named. Valid requests are accepted, up to the ends of each range.
 - A build finds every closure of its days, and none that's lifted, so lifting one puts the plans back.
 - The list of current closures, their ids, and the `hours_lost` in a reply.
+- A closure that's sent again, even several times at once, gets the oldest match's id, and changes nothing.
 - An upload finds the later days that have their own forecasts, so that none of them shows another's.
-- A plan that's carried over has the earlier day's forecast, and is only shown today and tomorrow. It
+- A plan that's carried over has the earlier day's forecast, and isn't shown until it's tomorrow's. It
   always says so, with the right day, on the page and the sheet.
 - The upgrade gives alternates to today's and later plans, and "Not recorded" to past ones. It carries
   over the forecasts that are already saved.
@@ -139,7 +153,10 @@ it names. Those are only tested.
   in a distant database. Several changes at once amid constant uploads can still get a 503, which saves
   nothing. At the largest size a change takes about 1 s. It takes about 3 s if the 200 channels nearest
   the target are closed all year, and then even one change may lose to constant uploads.
-- A change of channels or closures leaves past plans alone, and a day becomes past at midnight UTC.
+- A past day's sheet, own or carried over, only changes for a different forecast of its own. A day becomes
+  past at midnight UTC.
+- After the clock is set back, each day that stops being past is right within a minute, with nobody
+  asking, and keeps its "Built" time unless its plan changes.
 - The page and the sheet show the saved plan, and the page lists its closures, with each reason as
   text. Today's page marks the current hour, and each page asks the browser to reload it once a
   minute, even while the database is down. The tests read the HTML, and don't run a browser.

@@ -1,4 +1,5 @@
 # Reviews
+The owner has since decided every gap below. NOTES.md and README.md say what holds today.
 
 ## 2027-01-07, of commit cbb7fa7
 **No bug found.** All of this was tried on the built server, with a real Postgres:
