@@ -19,8 +19,9 @@ the page and the sheet say from which day. It's planned with the channels that a
 the later day's closures.
 
 A past day keeps the plan that it ended with, even one that was carried over, until it gets a different
-forecast of its own. If the database's clock is set back, a day that stops being past catches up with
-the present channels, closures and forecast. Its page and sheet may answer 503 for up to a minute first.
+forecast of its own. Today is by the database's clock. If that's set back, however far, each day that
+stops being past is rewritten from the present channels, closures and forecast, with nothing sent again,
+and its old sheet is then lost. Its page and sheet may answer 503 for up to a minute first.
 
 ## Running it
 It needs Postgres 14 or later. This builds it, and serves it at http://127.0.0.1:8080 on a
