@@ -52,6 +52,18 @@ test "the server doesn't start if the station has the coordinator's token" {
   })
 }
 
+test "a bad or missing setting stops the server before it creates a table" {
+  (settings, name): (List<Str>, Str) = each(
+    (tokens + ["REBUILD_HOUR=24"], "REBUILD_HOUR"),
+    (["COORDINATOR_TOKEN=test-token-of-the-coordinator"], "STATION_TOKEN"),
+  )
+  test_db.run(main, [], autostart: false, settings: settings, () => {
+    result = scenarios.run_command("")
+    expect result.exit_code == 2 and result.stderr.contains(name)
+    expect test_db.rows("select tablename from pg_tables where schemaname = 'public'") == []
+  })
+}
+
 // ## Channels
 
 fn channels_body(channels: [Int]) -> Text { json.object().put("channels_khz", channels).finish() }
@@ -1176,6 +1188,25 @@ test "a closure that's sent again gets the same reply and changes nothing, so on
   })
 }
 
+test "a closure that's sent again reports the hours that it costs now, and not when it was made" {
+  with_usual_channels(() => {
+    must_upload(today, forecast_a())
+    first = close(radar())
+    expect first.status() == 201 and first.json_at("hours_lost") == "[]"
+
+    must_upload(today, forecast_c())
+    second = close(radar())
+    expect second.status() == 200 and second.int_at("id") == first.int_at("id")
+    expect second.json_at("hours_lost")
+      == `[{"day":"2027-03-01","hour":10},{"day":"2027-03-01","hour":11}]`
+
+    expect put_channels(without_7120).status() == 200
+    third = close(radar())
+    expect third.status() == 200 and third.int_at("id") == first.int_at("id")
+    expect third.json_at("hours_lost") == "[]"
+  })
+}
+
 test "a closure that differs in any one field is another closure" {
   with_usual_channels(() => {
     for sent in [
@@ -1190,6 +1221,17 @@ test "a closure that differs in any one field is another closure" {
     ] {
       _ = must_close(sent)
     }
+  })
+}
+
+test "two different closures with the same idempotency key are both saved" {
+  with_usual_channels(() => {
+    client = coordinator().with_header("Idempotency-Key", "retry-0123456789abcdef")
+    for sent in [radar(), SentClosure { ..radar(), channel_khz: 7100 }] {
+      expect client.post("/closures", json.encode(sent)).status() == 201
+    }
+
+    expect listed_ids().size == 2
   })
 }
 
@@ -1327,6 +1369,25 @@ test "a past day's first forecast is its own, even if it's the same as the one c
   })
 }
 
+test "a past day that was carried over ignores a later forecast and a closure, until it gets its own" {
+  with_usual_channels(() => {
+    must_upload("2027-02-27", forecast_a())
+    move_clock_to("{tomorrow}T00:05:00Z")
+    must_upload(yesterday, forecast_b())
+    expect pairs(today) == all_day("7120/5357") and carried_from(today) == "2027-02-27"
+    for day in [tomorrow, day_3] {
+      expect pairs(day) == all_day("5357/3600") and carried_from(day) == yesterday
+    }
+
+    record = sheet_rows(today)
+    _ = must_close(SentClosure { ..closed_all_day(7120), first_day: "2027-02-27" })
+    expect sheet_rows(today) == record and shown_closures(today) == []
+
+    must_upload(today, forecast_a())
+    expect pairs(today) == all_day("7100/5357") and carried_from(today) == ""
+  })
+}
+
 // ## The ends of the ranges
 
 test "the lowest and the highest frequencies are accepted, and shown on the page and the sheet" {
@@ -1377,6 +1438,16 @@ test "a channel that's listed twice counts once toward the 1,000" {
     channels = List.filled_by(1000, i => 3000 + i)
     expect put_channels(channels + [3000]).status() == 200
     expect listed_channels() == json.encode(channels)
+  })
+}
+
+test "a body can have 65,536 bytes, and no more" {
+  with_usual_channels(() => {
+    body = `{"channels_khz": [7100]}`
+    expect coordinator().put("/channels", body.pad_end(65_537)).status() == 413
+    expect listed_channels() == json.encode(usual_channels)
+    expect coordinator().put("/channels", body.pad_end(65_536)).status() == 200
+    expect listed_channels() == "[7100]"
   })
 }
 
@@ -1518,6 +1589,21 @@ test "a day that stops being past keeps its time if its plan is still right" {
   })
 }
 
+test "a closure that has run out is current again when the clock is set back to its day" {
+  with_usual_channels(() => {
+    must_upload(today, forecast_a())
+    id = must_close(radar())
+    move_clock_to("{tomorrow}T00:05:00Z")
+    expect listed_ids() == [] and close(radar()).status() == 400
+
+    move_clock_to("{today}T23:05:00Z")
+    expect listed_ids() == [id]
+    again = close(radar())
+    expect again.status() == 200 and again.int_at("id") == id
+    expect pairs(today) == usual_except([10, 11])
+  })
+}
+
 test "a carried plan that was seen by a fast clock has a later time when it's next seen changed" {
   // By that clock, the day was either tomorrow or past.
   ahead = each(24h, 96h)
@@ -1651,6 +1737,33 @@ test "a run of uploads doesn't put the time of a past or a later day ahead of th
     days: List<Str> = ["2027-02-27", yesterday, day_3, day_4, "2027-03-05"]
     for day in days { must_upload(day, forecast_a()) }
     for day in days { expect built(day) == "{today} 10:00:00" }
+  })
+}
+
+// Returns the days from yesterday to the day after tomorrow to which the change gives a later time.
+fn days_rebuilt_by(change: fn()) -> List<Str> {
+  days: List<Str> = [yesterday, today, tomorrow, day_3]
+  earlier = days.map(day => built(day))
+  change()
+  var rebuilt = List<Str>()
+  for at, day in days {
+    expect built(day) >= earlier[at]
+    if built(day) > earlier[at] { rebuilt.push(day) }
+  }
+
+  rebuilt
+}
+
+test "a forecast or a list of channels that's sent again rebuilds its plans from today on" {
+  with_usual_channels(() => {
+    for day in [yesterday, day_3] { must_upload(day, forecast_a()) }
+    expect days_rebuilt_by(() => must_upload(yesterday, forecast_a())) == [today, tomorrow]
+    expect days_rebuilt_by(() => must_upload(day_3, forecast_a())) == [day_3]
+    expect days_rebuilt_by(() => { expect put_channels(usual_channels).status() == 200 })
+      == [today, tomorrow, day_3]
+
+    for day in [yesterday, today, tomorrow, day_3] { expect pairs(day) == all_day("7120/5357") }
+    for day in [today, tomorrow] { expect carried_from(day) == yesterday }
   })
 }
 
