@@ -72,22 +72,24 @@ fn put_channels(channels: [Int]) -> Reply {
   coordinator().put("/channels", channels_body(channels))
 }
 
+fn must_license(channels: [Int]) { expect put_channels(channels).status() == 200 }
+
 fn listed_channels() -> Text { anonymous().get("/channels").json_at("channels_khz") }
 
 test "the coordinator replaces the channels, and anyone can list them, lowest first" {
   with_server(() => {
     expect listed_channels() == "[]"
     expect put_channels([7100, 3600, 7100]).json_at("channels_khz") == "[3600,7100]"
-    expect put_channels([7100, 5357]).status() == 200
+    must_license([7100, 5357])
     expect listed_channels() == "[5357,7100]"
-    expect put_channels([]).status() == 200
+    must_license([])
     expect listed_channels() == "[]"
   })
 }
 
 test "a bad list of channels is refused, and changes nothing" {
   with_server(() => {
-    expect put_channels([7100]).status() == 200
+    must_license([7100])
     for bad in [0, -3600, 1_000_001] { expect put_channels([3600, bad]).status() == 400 }
     expect put_channels(List.filled_by(1001, i => 3000 + i)).status() == 400
     for body in [`{}`, `{"channels_khz":null}`, `{"channels_khz":[3600.5]}`] {
@@ -131,23 +133,23 @@ fn all_day(channel: Text) -> List<Text> { List.filled(24, channel) }
 
 test "an upload builds its own day's plan, and a second one replaces it" {
   with_server(() => {
-    expect put_channels([3600, 7100]).status() == 200
-    for day in [today, tomorrow] { expect upload(day, steady(2000, 9000)).status() == 204 }
+    must_license([3600, 7100])
+    for day in [today, tomorrow] { must_upload(day, steady(2000, 9000)) }
     expect saved_channels(today) == all_day("7100")
 
-    expect upload(today, steady(2000, 5000)).status() == 204
+    must_upload(today, steady(2000, 5000))
     expect saved_channels(today) == all_day("3600")
     expect saved_channels(tomorrow) == all_day("7100")
 
-    expect upload(today, steady(9000, 2000)).status() == 204  // a blackout
+    must_upload(today, steady(9000, 2000))  // a blackout
     expect saved_channels(today) == all_day("none")
   })
 }
 
 test "a bad forecast is refused, and the earlier plan stays" {
   with_server(() => {
-    expect put_channels([3600, 7100]).status() == 200
-    expect upload(today, steady(2000, 9000)).status() == 204
+    must_license([3600, 7100])
+    must_upload(today, steady(2000, 9000))
 
     others = copy steady(2000, 5000)[..23]
     expect upload(today, others).status() == 400
@@ -168,8 +170,8 @@ test "a forecast is for a real day, at most 366 days ahead" {
   with_server(() => {
     expect upload("2027-02-29", steady(2000, 9000)).status() == 404
     expect upload("0000-01-01", steady(2000, 9000)).status() == 404
-    expect upload("2027-02-28", steady(2000, 9000)).status() == 204
-    expect upload("2028-03-01", steady(2000, 9000)).status() == 204
+    must_upload("2027-02-28", steady(2000, 9000))
+    must_upload("2028-03-01", steady(2000, 9000))
     expect upload("2028-03-02", steady(2000, 9000)).status() == 400
   })
 }
@@ -186,7 +188,7 @@ test "only the station uploads forecasts" {
 
 test "the database itself refuses a channel outside its hour's usable frequencies" {
   with_server(() => {
-    expect upload(today, steady(2000, 9000)).status() == 204
+    must_upload(today, steady(2000, 9000))
     with db.Pool = db.new_pool(), db.Db = test_db.of_scene() {
       for khz in [1999, 9001] {
         expect db.transaction(
@@ -205,17 +207,17 @@ test "the database itself refuses a channel outside its hour's usable frequencie
 test "a change of channels reaches today's plan and every later one, but not a past one" {
   with_server(() => {
     current_days = [today, tomorrow, "2027-06-01"]
-    expect put_channels([3600, 7100]).status() == 200
-    expect upload(yesterday, steady(2000, 9000)).status() == 204
-    for day in current_days { expect upload(day, steady(2000, 9000)).status() == 204 }
+    must_license([3600, 7100])
+    must_upload(yesterday, steady(2000, 9000))
+    for day in current_days { must_upload(day, steady(2000, 9000)) }
 
-    expect put_channels([3600]).status() == 200
+    must_license([3600])
     for day in current_days { expect saved_channels(day) == all_day("3600") }
 
-    expect put_channels([]).status() == 200
+    must_license([])
     for day in current_days { expect saved_channels(day) == all_day("none") }
 
-    expect put_channels([3600, 7600]).status() == 200
+    must_license([3600, 7600])
     for day in current_days { expect saved_channels(day) == all_day("7600") }
     expect saved_channels(yesterday) == all_day("7100")
   })
@@ -223,7 +225,7 @@ test "a change of channels reaches today's plan and every later one, but not a p
 
 test "a channel that's withdrawn during two uploads is in neither plan" {
   with_server(() => {
-    expect put_channels([3600, 7100]).status() == 200
+    must_license([3600, 7100])
     statuses = tasks.map_index(3, caller => match caller {
       0 => put_channels([3600]).status()
       1 => upload(today, steady(2000, 9000)).status()
@@ -237,7 +239,7 @@ test "a channel that's withdrawn during two uploads is in neither plan" {
 
 // Saves a plan for every day that can be forecast, which is quicker than uploading them.
 fn plan_a_year_on_7100() {
-  expect put_channels([3600, 7100]).status() == 200
+  must_license([3600, 7100])
   commit([
     "insert into plan select '2027-03-01'::date + n, now() from generate_series(0, 366) n",
     "insert into plan_hour select day, hour, 2000, 9000, 7100, 3600 from plan, generate_series(0, 23) hour order by day",
@@ -250,10 +252,10 @@ test "a channel is withdrawn from a year of plans in a distant database, while t
     plan_a_year_on_7100()
     set_peer("sql", :slow(10ms))
     _ = tasks.map_index(2, caller => if caller == 0 {
-      expect put_channels([3600]).status() == 200
+      must_license([3600])
     } else {
       for date in 10..=30 {
-        expect upload("2028-01-{date}", steady(2000, 9500)).status() == 204
+        must_upload("2028-01-{date}", steady(2000, 9500))
         wait(1s)
       }
     })
@@ -266,8 +268,8 @@ test "a channel is withdrawn from a year of plans in a distant database, while t
 test "whatever fails, the plan agrees with the channels and the forecast that were saved" {
   set_time_limit(5m)
   with_server(() => {
-    expect put_channels([3600, 7100]).status() == 200
-    expect upload(today, steady(2000, 9000)).status() == 204
+    must_license([3600, 7100])
+    must_upload(today, steady(2000, 9000))
 
     replies = simulate(() => tasks.map_index(2, caller => {
       if caller == 0 { put_channels([4000, 7600]) } else { upload(today, steady(2000, 5000)) }
@@ -318,8 +320,8 @@ fn varied_day() -> List<SentHour> {
 }
 
 fn upload_varied_day(day: Str) {
-  expect put_channels([8200, 3600, 7100]).status() == 200
-  expect upload(day, varied_day().reversed()).status() == 204
+  must_license([8200, 3600, 7100])
+  must_upload(day, varied_day().reversed())
 }
 
 test "a day's page shows every hour in order, and says when one has no channel" {
@@ -348,7 +350,7 @@ test "a day's page shows every hour in order, and says when one has no channel" 
 test "the front page follows the hour and the day" {
   with_server(() => {
     upload_varied_day(today)
-    expect upload(tomorrow, steady(2000, 9600)).status() == 204
+    must_upload(tomorrow, steady(2000, 9600))
     expect anonymous().get("/").body.contains("09:00 UTC hour: <strong>7100 kHz")
 
     move_clock(14h)
@@ -503,11 +505,8 @@ const days_from_today: List<Str> = [today, tomorrow, day_3, day_4]
 
 // The target is 7650 in every hour, from yesterday to three days ahead.
 fn with_usual_plans(scene: fn()) {
-  with_server(() => {
-    expect put_channels(usual_channels).status() == 200
-    for day in [yesterday] + days_from_today {
-      expect upload(day, steady(3000, 9000)).status() == 204
-    }
+  with_usual_channels(() => {
+    for day in [yesterday] + days_from_today { must_upload(day, forecast_a()) }
 
     scene()
   })
@@ -531,7 +530,7 @@ test "an alternate is the best channel that's at least 50 kHz from the first" {
       ([7550, 7650, 7750], "7650/7550"),
     ]
     for (channels, expected) in cases {
-      expect put_channels(channels).status() == 200
+      must_license(channels)
       for day in days_from_today { expect pairs(day) == all_day(expected) }
     }
 
@@ -541,14 +540,14 @@ test "an alternate is the best channel that's at least 50 kHz from the first" {
 
 // The first hours have two eligible channels that are close together, then one, and then none.
 fn narrowing_day() -> List<SentHour> {
-  var hours = steady(3000, 9000)
+  var hours = forecast_a()
   for hour, luf_khz in [7000, 7110, 9500] { hours[hour].luf_khz = luf_khz }
   hours
 }
 
 test "an hour falls back on a close alternate, and says when it has none" {
   with_usual_plans(() => {
-    expect upload(tomorrow, narrowing_day()).status() == 204
+    must_upload(tomorrow, narrowing_day())
     expect pairs(tomorrow)[..4]
       == ["7120/7100", "7120/No alternate", "No eligible channel/No alternate", "7120/5357"]
     expect anonymous().get("/").body.contains("Channel</th>\n    <th scope=\"col\">Alternate</th>")
@@ -567,7 +566,7 @@ fn now_notice() -> Text {
 
 test "the notice for the current hour gives its alternate" {
   with_usual_plans(() => {
-    expect upload(tomorrow, narrowing_day()).status() == 204
+    must_upload(tomorrow, narrowing_day())
     expect now_notice() == "09:00 UTC hour: 7120 kHz. Alternate: 5357 kHz."
     move_clock(16h)
     expect now_notice() == "01:00 UTC hour: 7120 kHz. No alternate."
@@ -647,10 +646,10 @@ test "a closure with no last day outlasts its license, and holds whatever builds
   with_usual_plans(() => {
     _ = must_close(SentClosure { channel_khz: 5357, last_day: none, start_hour: 6, hours: 1 })
     expect not listed_closures().contains("last_day")
-    expect put_channels([3600, 7100, 7120, 10_130]).status() == 200
+    must_license([3600, 7100, 7120, 10_130])
     expect listed_ids() == [1]
-    expect put_channels(usual_channels).status() == 200
-    expect upload("2027-04-01", steady(3000, 9000)).status() == 204
+    must_license(usual_channels)
+    must_upload("2027-04-01", forecast_a())
 
     for day in [tomorrow, day_3, day_4, "2027-04-01"] {
       expect pairs(day) == usual_except([6], "7120/3600")
@@ -665,17 +664,15 @@ test "a closure with no last day outlasts its license, and holds whatever builds
 
 test "a closure's reply gives the hours that lost their last channel, in time order" {
   with_usual_plans(() => {
-    var hours = steady(3000, 9000)
+    var hours = forecast_a()
     hours[22].luf_khz = 9500
     hours[23].luf_khz = 7110
-    expect upload(tomorrow, hours).status() == 204
+    must_upload(tomorrow, hours)
     expect close(evening()).json_at("hours_lost") == `[{"day":"2027-03-02","hour":23}]`
     expect pairs(tomorrow)[23] == "No eligible channel/No alternate"
     expect close(evening_number(2)).json_at("hours_lost") == "[]"
 
-    for day in [day_4, today, yesterday] {
-      expect upload(day, steady(7110, 9000).reversed()).status() == 204
-    }
+    for day in [day_4, today, yesterday] { must_upload(day, forecast_c().reversed()) }
 
     daily = SentClosure { first_day: yesterday, last_day: none, start_hour: 23, hours: 2 }
     expect close(daily).json_at("hours_lost")
@@ -701,7 +698,7 @@ test "yesterday's closure is current while it runs into today, and leaves yester
     expect listed_ids() == [] and close(last_night).status() == 400
 
     // It still holds for a plan that's built after it has run out.
-    for day in [yesterday, today] { expect upload(day, steady(3001, 9000)).status() == 204 }
+    for day in [yesterday, today] { must_upload(day, steady(3001, 9000)) }
     expect pairs(yesterday) == usual_except([22, 23]) and pairs(today) == usual_except([0, 1])
   })
 }
@@ -766,8 +763,7 @@ test "a closure can have the longest reason, the whole calendar, a null last day
 
 test "there can be 200 current closures, even if several race for the last place" {
   set_time_limit(2m)
-  with_server(() => {
-    expect put_channels(usual_channels).status() == 200
+  with_usual_channels(() => {
     var ids: List<Int> = [must_close(SentClosure { first_day: today, last_day: today, hours: 2 })]
     for number in 1..199 { ids.push(must_close(evening_number(number))) }
     expect listed_ids() == ids
@@ -875,7 +871,7 @@ test "a page lists the closures of its own hours, and shows a reason's markup as
 test "today's page lists a closure of a withdrawn channel, and a past day's lists none" {
   with_usual_plans(() => {
     _ = must_close(SentClosure { first_day: yesterday, last_day: none, start_hour: 23, hours: 2 })
-    expect put_channels([3600]).status() == 200
+    must_license([3600])
     expect shown_closures(today) == ["7120|00:00, 23:00|Broadcaster"]
     expect anonymous().get("/").contains("Broadcaster") and shown_closures(yesterday) == []
 
@@ -908,7 +904,7 @@ fn forecast_c() -> List<SentHour> { steady(7110, 9000) }  // 7120/No alternate
 
 fn with_usual_channels(scene: fn()) {
   with_server(() => {
-    expect put_channels(usual_channels).status() == 200
+    must_license(usual_channels)
     scene()
   })
 }
@@ -1027,7 +1023,7 @@ test "the nightly warning names the day that's carried over from, and midnight m
 test "a plan that's carried over follows a change of channels, though the past day's doesn't" {
   with_usual_channels(() => {
     must_upload(yesterday, forecast_a())
-    expect put_channels([3600, 7100, 7600]).status() == 200
+    must_license([3600, 7100, 7600])
     for day in [today, tomorrow] {
       expect pairs(day) == all_day("7600/7100") and carried_from(day) == yesterday
     }
@@ -1122,7 +1118,7 @@ test "a day's first upload isn't replaced by the day before's, even if they arri
 
 test "a closure's reply counts the hours of a plan that's carried over" {
   with_usual_channels(() => {
-    must_upload(yesterday, steady(7110, 9000))
+    must_upload(yesterday, forecast_c())
     expect close(SentClosure { ..endless(7120), hours: 1 }).json_at("hours_lost")
       == `[{"day":"2027-03-01","hour":22},{"day":"2027-03-02","hour":22},`
         + `{"day":"2027-03-03","hour":22}]`
@@ -1200,7 +1196,7 @@ test "a closure that's sent again reports the hours that it costs now, and not w
     expect second.json_at("hours_lost")
       == `[{"day":"2027-03-01","hour":10},{"day":"2027-03-01","hour":11}]`
 
-    expect put_channels(without_7120).status() == 200
+    must_license(without_7120)
     third = close(radar())
     expect third.status() == 200 and third.int_at("id") == first.int_at("id")
     expect third.json_at("hours_lost") == "[]"
@@ -1249,7 +1245,7 @@ test "a closure that's sent eight times at once is saved once, and is known even
     for n in 0..199 { _ = must_close(evening_number(n)) }
 
     for channels in [usual_channels, without_7120] {
-      expect put_channels(channels).status() == 200
+      must_license(channels)
       again = close(endless(7120))
       expect again.status() == 200 and again.int_at("id") == id
       expect close(endless(7100)).status() == 400
@@ -1310,7 +1306,7 @@ test "a forecast in megahertz that's already saved stays, and is still rebuilt" 
       "insert into plan values ('2027-03-01', now())",
       "insert into plan_hour select '2027-03-01', generate_series(0, 23), 3, 9",
     ])
-    expect put_channels([7]).status() == 200
+    must_license([7])
     expect sheet_lines(today)[0] == "00:00|7|No alternate|3|7|9"
   })
 }
@@ -1328,7 +1324,7 @@ test "a day that was carried over keeps the plan that it ended with, until it ge
     expect pairs(today) == all_day("7120/5357") and carried_from(today) == yesterday
     expect anonymous().get("/plans/{today}").contains("This day has passed")
 
-    expect put_channels(without_7120).status() == 200
+    must_license(without_7120)
     must_upload(yesterday, forecast_b())
     expect sheet_rows(today) == record and built(today) == record[1][7]
     for day in [tomorrow, day_3] {
@@ -1347,7 +1343,7 @@ test "a past day's forecast can be sent again without changing its sheet, and an
     day = "2027-02-27"
     must_upload(day, forecast_a())
     record = sheet_rows(day)
-    expect put_channels(without_7120).status() == 200
+    must_license(without_7120)
 
     must_upload(day, forecast_a().reversed())
     expect sheet_rows(day) == record and pairs(day) == all_day("7120/5357")
@@ -1363,7 +1359,7 @@ test "a past day's first forecast is its own, even if it's the same as the one c
   with_usual_channels(() => {
     must_upload(yesterday, forecast_a())
     move_clock(24h)
-    expect put_channels(without_7120).status() == 200
+    must_license(without_7120)
     must_upload(today, forecast_a())
     expect pairs(today) == all_day("7100/5357") and carried_from(today) == ""
   })
@@ -1405,7 +1401,7 @@ test "the lowest and the highest frequencies are accepted, and shown on the page
     expect listed_channels() == "[1,1000000]"
 
     for (luf_khz, muf_khz, target_khz, channel, alternate) in cases {
-      expect upload(today, steady(luf_khz, muf_khz)).status() == 204
+      must_upload(today, steady(luf_khz, muf_khz))
       window = "{luf_khz}|{target_khz}|{muf_khz}"
       on_page = "{channel.map(khz => "{khz} kHz") else "No eligible channel"}|"
         + (alternate.map(khz => "{khz} kHz") else "No alternate")
@@ -1428,7 +1424,7 @@ test "the lowest and the highest frequencies are accepted, and shown on the page
 test "1,000 channels of the most digits are accepted" {
   with_server(() => {
     channels = List.filled_by(1000, i => 999_001 + i)
-    expect put_channels(channels).status() == 200
+    must_license(channels)
     expect listed_channels() == json.encode(channels)
   })
 }
@@ -1436,7 +1432,7 @@ test "1,000 channels of the most digits are accepted" {
 test "a channel that's listed twice counts once toward the 1,000" {
   with_server(() => {
     channels = List.filled_by(1000, i => 3000 + i)
-    expect put_channels(channels + [3000]).status() == 200
+    must_license(channels + [3000])
     expect listed_channels() == json.encode(channels)
   })
 }
@@ -1463,18 +1459,18 @@ fn move_clock_to(utc: Str) {
 
 test "a change of channels reaches a day's plan up to midnight UTC, and not after it" {
   with_server(() => {
-    expect put_channels([7100]).status() == 200
-    for day in [today, tomorrow] { expect upload(day, steady(2000, 9000)).status() == 204 }
+    must_license([7100])
+    for day in [today, tomorrow] { must_upload(day, steady(2000, 9000)) }
 
     move_clock_to("{today}T23:59:59Z")
-    expect put_channels([3600]).status() == 200
+    must_license([3600])
     for day in [today, tomorrow] { expect saved_channels(day) == all_day("3600") }
     expect anonymous().get("/").body.contains("23:00 UTC hour: <strong>3600 kHz")
     expect not anonymous().get("/plans/{today}").contains("has passed")
     last_sheet = sheet_rows(today)
 
     move_clock_to("{tomorrow}T00:00:00Z")
-    expect put_channels([5357]).status() == 200
+    must_license([5357])
     expect saved_channels(tomorrow) == all_day("5357")
     expect anonymous().get("/").body.contains("00:00 UTC hour: <strong>5357 kHz")
     expect sheet_rows(today) == last_sheet
@@ -1488,7 +1484,7 @@ test "the furthest day that can be forecast moves on at midnight UTC" {
     expect upload("2028-03-02", steady(2000, 9000)).status() == 400
 
     move_clock_to("{tomorrow}T00:00:00Z")
-    expect upload("2028-03-02", steady(2000, 9000)).status() == 204
+    must_upload("2028-03-02", steady(2000, 9000))
     expect upload("2028-03-03", steady(2000, 9000)).status() == 400
   })
 }
@@ -1517,7 +1513,7 @@ fn set_clock_back(by: Duration) {
 fn withdraw_7120_and_close_5357_after_midnight() {
   must_upload(today, forecast_a())
   move_clock_to("{tomorrow}T00:05:00Z")
-  expect put_channels(without_7120).status() == 200
+  must_license(without_7120)
   _ = must_close(closed_all_day(5357))
   expect pairs(today) == all_day("7120/5357")
 }
@@ -1583,7 +1579,7 @@ test "a day that stops being past keeps its time if its plan is still right" {
   with_usual_plans(() => {
     record = sheet_rows(today)
     move_clock_to("{tomorrow}T00:05:00Z")
-    expect put_channels(usual_channels + [20_000]).status() == 200
+    must_license(usual_channels + [20_000])
     set_clock_back(1h)
     expect sheet_rows(today) == record
   })
@@ -1610,11 +1606,11 @@ test "a carried plan that was seen by a fast clock has a later time when it's ne
   with_usual_channels(() => {
     must_upload(today, forecast_a())
     move_clock(ahead)
-    expect put_channels([3600, 7120]).status() == 200
+    must_license([3600, 7120])
     seen = built(day_3)
 
     move_clock(-ahead)
-    expect put_channels([3600, 7100]).status() == 200
+    must_license([3600, 7100])
     move_clock(24h)
     expect pairs(day_3) == all_day("7100/3600") and built(day_3) > seen
   })
@@ -1678,16 +1674,16 @@ test "an upload or a change of channels moves the time of each plan that it rebu
   with_server(() => {
     days = [yesterday, today, tomorrow]
     move_clock_to("{today}T10:00:00Z")
-    for day in reverse days { expect upload(day, steady(2000, 9000)).status() == 204 }
+    for day in reverse days { must_upload(day, steady(2000, 9000)) }
     for day in days { expect built(day) == "{today} 10:00:00" }
 
     move_clock_to("{today}T11:22:33Z")
-    expect upload(today, steady(2000, 5000)).status() == 204
+    must_upload(today, steady(2000, 5000))
     expect built(today) == "{today} 11:22:33"
     for day in [yesterday, tomorrow] { expect built(day) == "{today} 10:00:00" }
 
     move_clock_to("{today}T13:14:15Z")
-    expect put_channels([3600]).status() == 200
+    must_license([3600])
     for day in [today, tomorrow] { expect built(day) == "{today} 13:14:15" }
     expect built(yesterday) == "{today} 10:00:00"
 
@@ -1700,15 +1696,15 @@ test "an upload or a change of channels moves the time of each plan that it rebu
 test "a newer sheet has a later time, even within a second or if the clock is set back" {
   with_server(() => {
     move_clock_to("{today}T10:00:00Z")
-    expect upload(today, steady(2000, 9000)).status() == 204
+    must_upload(today, steady(2000, 9000))
     expect built(today) == "{today} 10:00:00"
-    expect put_channels([3600, 7100]).status() == 200
+    must_license([3600, 7100])
     expect built(today) == "{today} 10:00:01"
-    expect upload(today, steady(2000, 5000)).status() == 204
+    must_upload(today, steady(2000, 5000))
     expect built(today) == "{today} 10:00:02"
 
     move_clock_to("{today}T09:59:00Z")
-    expect put_channels([4000]).status() == 200
+    must_license([4000])
     expect built(today) == "{today} 10:00:03"
   })
 }
@@ -1720,7 +1716,7 @@ test "a plan that's carried over has its own time, which moves on with each chan
     expect built(today) == "{today} 10:00:00"
     must_upload(yesterday, forecast_b())
     expect built(today) == "{today} 10:00:01"
-    expect put_channels([3600, 7120]).status() == 200
+    must_license([3600, 7120])
     expect built(today) == "{today} 10:00:02"
 
     _ = must_close(evening())
@@ -1759,8 +1755,7 @@ test "a forecast or a list of channels that's sent again rebuilds its plans from
     for day in [yesterday, day_3] { must_upload(day, forecast_a()) }
     expect days_rebuilt_by(() => must_upload(yesterday, forecast_a())) == [today, tomorrow]
     expect days_rebuilt_by(() => must_upload(day_3, forecast_a())) == [day_3]
-    expect days_rebuilt_by(() => { expect put_channels(usual_channels).status() == 200 })
-      == [today, tomorrow, day_3]
+    expect days_rebuilt_by(() => must_license(usual_channels)) == [today, tomorrow, day_3]
 
     for day in [yesterday, today, tomorrow, day_3] { expect pairs(day) == all_day("7120/5357") }
     for day in [today, tomorrow] { expect carried_from(day) == yesterday }
@@ -1827,7 +1822,7 @@ test "by no route does a stranger change anything, or either writer change the o
     _ = call_every_route(coordinator())
     expect listed_channels() == "[4000]" and saved_forecasts() == forecasts
 
-    expect put_channels([3600]).status() == 200
+    must_license([3600])
     closures = listed_closures()
     _ = call_every_route(station())
     expect listed_channels() == "[3600]" and saved_forecasts() != forecasts
@@ -1939,7 +1934,7 @@ fn upload_alone(day: Str) {
 test "the database refuses a change of channels that leaves a plan for today or later stale" {
   day = each(today, "2028-03-01")
   with_server(() => {
-    expect put_channels([3600, 7700]).status() == 200
+    must_license([3600, 7700])
     upload_alone(day)  // The target is 7650.
 
     stale: List<List<sql.Statement>> = [
@@ -1962,12 +1957,11 @@ test "the database refuses a change of channels that leaves a plan for today or 
 }
 
 test "the database refuses a closure, or the lifting of one, that leaves a plan stale" {
-  with_server(() => {
-    expect put_channels(usual_channels).status() == 200
+  with_usual_channels(() => {
     commit([
       "insert into closure values (default, 7120, '2027-03-02', '2027-03-02', 22, 4, 'Radar')",
     ])
-    expect upload(day_3, steady(3000, 9000)).status() == 204
+    must_upload(day_3, forecast_a())
     expect pairs(day_3)[..3] == ["7100/5357", "7100/5357", "7120/5357"]
 
     stale: List<sql.Statement> = [
@@ -1984,7 +1978,7 @@ test "the database refuses a closure, or the lifting of one, that leaves a plan 
 
 test "the database lets a plan go stale once midnight UTC has made it a past one" {
   with_server(() => {
-    expect put_channels([7100]).status() == 200
+    must_license([7100])
     upload_alone(today)
 
     move_clock_to("{today}T23:59:59Z")
@@ -1996,7 +1990,7 @@ test "the database lets a plan go stale once midnight UTC has made it a past one
 
 test "the database refuses a plan that has a wrong channel, or lacks an hour" {
   with_server(() => {
-    expect put_channels([3600, 7100, 8200]).status() == 200
+    must_license([3600, 7100, 8200])
     upload_alone(today)
 
     wrong: List<List<sql.Statement>> = [
@@ -2038,10 +2032,8 @@ test "the database refuses a plan that has a wrong channel, or lacks an hour" {
 
 test "the database finds a bad day among good ones that are written with it" {
   with_server(() => {
-    expect put_channels([3600, 7100]).status() == 200
-    for day in [yesterday, today, tomorrow] {
-      expect upload(day, steady(2000, 9000)).status() == 204
-    }
+    must_license([3600, 7100])
+    for day in [yesterday, today, tomorrow] { must_upload(day, steady(2000, 9000)) }
 
     for bad in [yesterday, today, tomorrow] {
       expect rule_broken_by([
@@ -2057,11 +2049,11 @@ test "the database finds a bad day among good ones that are written with it" {
 
 test "the database refuses to move a plan to another day without its hours" {
   with_server(() => {
-    expect put_channels([8200, 3600, 7100]).status() == 200
+    must_license([8200, 3600, 7100])
     upload_alone(today)
     expect rule_broken_by(["delete from plan_hour", "update plan set day = '2027-03-02'"])
       == "plan_has_every_hour"
-    expect put_channels([3600]).status() == 200
+    must_license([3600])
   })
 }
 
@@ -2109,7 +2101,7 @@ test "whichever three writes another program makes, the plans that it can commit
   set_time_limit(2m)
   writes = stray_writes()
   with_server(() => with db.Pool = db.new_pool(), db.Db = test_db.of_scene() {
-    expect put_channels([3600, 7100]).status() == 200
+    must_license([3600, 7100])
     upload_alone(today)
     expect outcome_of([]) is not none
 
@@ -2206,7 +2198,7 @@ test "a database from before those rules gets them, and keeps its past plans" {
   ]
   test_db.run(main, database.Migrations.steps[..4], settings: tokens, inserts: inserts, () => {
     expect rule_broken_by(["delete from channel"]) == "plan_follows_channels"
-    expect put_channels([5357]).status() == 200
+    must_license([5357])
     expect saved_channels(today) == all_day("5357")
     expect saved_channels(yesterday) == all_day("7100")
   })
@@ -2247,7 +2239,7 @@ test "the upgrade adds alternates to a year of plans, and not to a past one" {
     must_upload(yesterday, forecast_a())
     expect sheet_rows(yesterday) == sheets[0]
 
-    expect upload(yesterday, narrowing_day()).status() == 204
+    must_upload(yesterday, narrowing_day())
     expect pairs(yesterday)[..2] == ["7120/7100", "7120/No alternate"]
   })
 }
@@ -2302,10 +2294,7 @@ fn license_in_database(khz: Int) {
 
 test "each night, the next day's plan is rebuilt, and no other" {
   with_server(() => {
-    day_after = "2027-03-03"
-    for day in [today, tomorrow, day_after] {
-      expect upload(day, steady(2000, 9000)).status() == 204
-    }
+    for day in [today, tomorrow, day_3] { must_upload(day, steady(2000, 9000)) }
 
     license_in_database(7100)
 
@@ -2315,16 +2304,16 @@ test "each night, the next day's plan is rebuilt, and no other" {
     move_clock(2m)
     expect becomes_true(30s, () => saved_channels(tomorrow) == all_day("7100"))
     expect anonymous().get("/plans/{tomorrow}").contains("Built 2027-03-01 22:0")
-    for day in [today, day_after] { expect saved_channels(day) == all_day("none") }
+    for day in [today, day_3] { expect saved_channels(day) == all_day("none") }
 
     move_clock(24h)
-    expect becomes_true(30s, () => saved_channels(day_after) == all_day("7100"))
+    expect becomes_true(30s, () => saved_channels(day_3) == all_day("7100"))
   })
 }
 
 test "a night that the server missed is made up when it starts" {
   with_server(() => {
-    expect upload(tomorrow, steady(2000, 9000)).status() == 204
+    must_upload(tomorrow, steady(2000, 9000))
     license_in_database(7100)
     wait(30s)
     kill()
@@ -2465,7 +2454,7 @@ fn Model.shown(self, number: Int) -> ModelPlan? {
 }
 
 fn Model.upload(edit self, number: Int, hours: List<SentHour>) {
-  expect upload(model_days[number], hours.reversed()).status() == 204
+  must_upload(model_days[number], hours.reversed())
   if @forecasts.get(number) == hours { return }
   @forecasts[number] = hours
   @plan(number)
@@ -2477,7 +2466,7 @@ fn Model.act(edit self, action: Action) {
   match action {
     :license(channels) => {
       @licensed = channels.map(khz => @scale * khz)
-      expect put_channels(@licensed).status() == 200
+      must_license(@licensed)
     }
     :forecast(number, luf, muf) => {
       var hours = List.filled_by(24, hour => SentHour {
@@ -2644,8 +2633,8 @@ test "a reader gets one whole plan while the channels change twice and a forecas
   lists: List<List<Int>> = [[70, 150], [80, 160], [90, 170]]
   forecasts = [steady(20, 100), steady(20, 200)]
   with_server(() => {
-    expect put_channels([70, 150]).status() == 200
-    expect upload(today, forecasts[0]).status() == 204
+    must_license([70, 150])
+    must_upload(today, forecasts[0])
 
     replies = simulate(only: [], () => tasks.map_index(4, caller => match caller {
       0 => put_channels([80, 160])
@@ -2668,15 +2657,14 @@ test "a reader gets one whole plan while the channels change twice and a forecas
 
 test "a closure, a lifting, an upload and a change of channels can all happen at once" {
   set_time_limit(2m)
-  with_server(() => {
-    expect put_channels(usual_channels).status() == 200
-    expect upload(tomorrow, steady(3000, 9000)).status() == 204
+  with_usual_channels(() => {
+    must_upload(tomorrow, forecast_a())
     id = must_close(SentClosure { ..evening(), start_hour: 6 })
 
     replies = simulate(only: [], () => tasks.map_index(4, caller => match caller {
       0 => close(evening())
       1 => lift(id)
-      2 => upload(day_3, steady(3000, 9000))
+      2 => upload(day_3, forecast_a())
       else => put_channels(usual_channels + [7090])
     }))
 
@@ -2689,14 +2677,9 @@ test "a closure, a lifting, an upload and a change of channels can all happen at
 // This is short, so that it's tried in more orders. Neither write can see the other's new rows.
 test "a channel that's closed during a day's first upload is closed in its plan" {
   set_time_limit(2m)
-  with_server(() => {
-    expect put_channels(usual_channels).status() == 200
+  with_usual_channels(() => {
     statuses = simulate(only: [], () => tasks.map_index(2, caller => {
-      if caller == 0 {
-        close(evening()).status()
-      } else {
-        upload(tomorrow, steady(3000, 9000)).status()
-      }
+      if caller == 0 { close(evening()).status() } else { upload(tomorrow, forecast_a()).status() }
     }))
 
     expect statuses == [201, 204] and saved_channels(tomorrow)[21..] == ["7120", "7100", "7100"]
@@ -2706,9 +2689,8 @@ test "a channel that's closed during a day's first upload is closed in its plan"
 test "whatever fails, a closure is saved or lifted along with its plans, and at most once" {
   set_time_limit(5m)
   is_lifting = each(false, true)
-  with_server(() => {
-    expect put_channels(usual_channels).status() == 200
-    expect upload(tomorrow, steady(3000, 9000)).status() == 204
+  with_usual_channels(() => {
+    must_upload(tomorrow, forecast_a())
     if is_lifting { expect must_close(evening()) == 1 }
     reply = simulate(() => if is_lifting { lift(1) } else { close(evening()) })
 
@@ -2735,7 +2717,7 @@ test "a year's closure is made and lifted in a distant database, while the stati
       expect lift(id).status() == 204
     } else {
       for date in 10..=30 {
-        expect upload("2028-01-{date}", steady(2000, 9500)).status() == 204
+        must_upload("2028-01-{date}", steady(2000, 9500))
         wait(1s)
       }
     })
