@@ -1,46 +1,45 @@
 // These tests run the real server beside an empty database, on a simulated network and clock.
 import csv
 import error
-import json { Json }
+import json
 import keys { FakeKeys }
 import sql
 import tasks
 import time
 import server/db { Schema }
 import server/scenarios {
-  Reply, TestClient, anonymous, as_user, becomes_true, checkpoint, consistently, kill, move_clock,
-  set_peer, start, wait,
+  Reply, TestClient, anonymous, becomes_true, checkpoint, consistently, kill, move_clock, set_peer,
+  start, wait,
 }
 import server/test_db
 import ./choice
 import ./closure { Closure }
 import ./day_plan
 import ./plans
+import ./scenes/helpers {
+  SentClosure, SentHour, all_day, built, carried_from, channels_body, close, closed_all_day, commit,
+  coordinator, day_3, day_4, days_from_today, endless, evening, evening_number, every_request,
+  forecast_a, forecast_b, forecast_body, forecast_c, has_no_plan, lift, listed_channels,
+  listed_closures, listed_ids, move_clock_to, must_close, must_license, must_upload, narrowing_day,
+  nearby_days, now_notice, page_rows, pairs, plan_a_year_on_7100, put_channels, radar, reply_type,
+  rule_broken_by, saved_channels, set_clock_back, sheet_lines, sheet_rows, shown_closures, station,
+  steady, today, tomorrow, upload, upload_varied_day, usual_channels, usual_except, with_token,
+  with_usual_channels, with_usual_plans, withdraw_7120_and_close_5357_after_midnight, without_7120,
+  yesterday,
+}
 
 with scenarios
 
 // The test database accepts any client, so its password is empty.
 with Keys, KeyChecks = FakeKeys.with_keys([("DATABASE_URL", "".bytes)])
 
-const tokens: List<Str> = [
+pub const tokens: List<Str> = [
   "COORDINATOR_TOKEN=[REDACTED]coordinator", "STATION_TOKEN=[REDACTED]station",
 ]
 
-fn with_server(scene: fn()) {
+pub fn with_server(scene: fn()) {
   test_db.run(main, database.Migrations.steps, settings: tokens, scene)
 }
-
-fn with_token(name: Str) -> TestClient {
-  as_user(name).with_header("authorization", "Bearer [REDACTED]{name}")
-}
-
-fn coordinator() -> TestClient { with_token("coordinator") }
-fn station() -> TestClient { with_token("station") }
-
-// A scene begins on this day, just after 09:00 UTC.
-const today: Str = "2027-03-01"
-const tomorrow: Str = "2027-03-02"
-const yesterday: Str = "2027-02-28"
 
 test "the server doesn't start if the station has the coordinator's token" {
   same: List<Str> = [
@@ -65,16 +64,6 @@ test "a bad or missing setting stops the server before it creates a table" {
 }
 
 // ## Channels
-
-fn channels_body(channels: [Int]) -> Text { json.object().put("channels_khz", channels).finish() }
-
-fn put_channels(channels: [Int]) -> Reply {
-  coordinator().put("/channels", channels_body(channels))
-}
-
-fn must_license(channels: [Int]) { expect put_channels(channels).status() == 200 }
-
-fn listed_channels() -> Text { anonymous().get("/channels").json_at("channels_khz") }
 
 test "the coordinator replaces the channels, and anyone can list them, lowest first" {
   with_server(() => {
@@ -110,26 +99,6 @@ test "only the coordinator changes the channels" {
 }
 
 // ## Forecasts
-
-// This has plain Ints, so that a test can send what the server should refuse.
-data SentHour is Json { hour: Int, luf_khz: Int, muf_khz: Int }
-
-fn steady(luf_khz: Int, muf_khz: Int) -> List<SentHour> {
-  List.filled_by(24, hour => SentHour { hour, luf_khz, muf_khz })
-}
-
-fn forecast_body(hours: [SentHour]) -> Text { json.object().put("hours", hours).finish() }
-
-fn upload(day: Str, hours: [SentHour]) -> Reply {
-  station().put("/forecasts/{day}", forecast_body(hours))
-}
-
-fn saved_channels(day: Str) -> List<Text> {
-  test_db.rows("select channel_khz from plan_hour where day::text = {day} order by hour")
-    .map(row => row[0] else "none")
-}
-
-fn all_day(channel: Text) -> List<Text> { List.filled(24, channel) }
 
 test "an upload builds its own day's plan, and a second one replaces it" {
   with_server(() => {
@@ -237,15 +206,6 @@ test "a channel that's withdrawn during two uploads is in neither plan" {
   })
 }
 
-// Saves a plan for every day that can be forecast, which is quicker than uploading them.
-fn plan_a_year_on_7100() {
-  must_license([3600, 7100])
-  commit([
-    "insert into plan select '2027-03-01'::date + n, now() from generate_series(0, 366) n",
-    "insert into plan_hour select day, hour, 2000, 9000, 7100, 3600 from plan, generate_series(0, 23) hour order by day",
-  ])
-}
-
 test "a channel is withdrawn from a year of plans in a distant database, while the station uploads" {
   set_time_limit(2m)
   with_server(() => {
@@ -298,31 +258,6 @@ test "whatever fails, the plan agrees with the channels and the forecast that we
 }
 
 // ## Pages
-
-// Returns the text of each cell, for each row in the body of the page's table.
-fn page_rows(path: Str) -> List<List<Text>> {
-  body = anonymous().get(path).body.cut_text("<tbody").1 else return []
-  rows = body.cut_text("</tbody>").0.split_text("<tr").list()
-  rows[1..].map(row => row.split('<').filter_map(piece => {
-    text = (try piece.cut('>').1).trim()
-    if text.is_empty() { none } else { some(copy text) }
-  }))
-}
-
-// With the channels 3600, 7100 and 8200, this has a different case in each of a few hours.
-fn varied_day() -> List<SentHour> {
-  var hours = steady(2000, 5000)
-  hours[0] = SentHour { hour: 0, luf_khz: 2000, muf_khz: 3599 }    // The MUF is below them all.
-  hours[9] = SentHour { hour: 9, luf_khz: 2000, muf_khz: 9000 }    // a tie
-  hours[10] = SentHour { hour: 10, luf_khz: 7101, muf_khz: 8201 }  // The nearest is absorbed.
-  hours[23] = SentHour { hour: 23, luf_khz: 9000, muf_khz: 5000 }  // a blackout
-  hours
-}
-
-fn upload_varied_day(day: Str) {
-  must_license([8200, 3600, 7100])
-  must_upload(day, varied_day().reversed())
-}
 
 test "a day's page shows every hour in order, and says when one has no channel" {
   with_server(() => {
@@ -411,8 +346,6 @@ test "a page that reloads while the database is down says so, and goes on reload
   })
 }
 
-fn reply_type(reply: Reply) -> Text { copy reply.header("content-type").cut(';').0 }
-
 // This finds the pages among the routes, so it covers any that's added later.
 test "however the database fails, a page is still a page that reloads, and other errors are JSON" {
   fault: scenarios.PeerResponse = each(:down, :drop, :stall)
@@ -462,10 +395,6 @@ test "a day that isn't in the calendar has no page" {
 
 // ## Sheets
 
-fn sheet_rows(day: Str) -> List<List<Text>> {
-  csv.rows(anonymous().get("/plans/{day}/sheet.csv").body, ',')
-}
-
 test "the sheet has the same plan as the page" {
   with_server(() => {
     upload_varied_day(today)
@@ -498,28 +427,6 @@ test "the page links to the sheet, which downloads as a file named for its day" 
 
 // ## Alternates
 
-const day_3: Str = "2027-03-03"
-const day_4: Str = "2027-03-04"
-const usual_channels: List<Int> = [3600, 5357, 7100, 7120, 10_130]
-const days_from_today: List<Str> = [today, tomorrow, day_3, day_4]
-
-// The target is 7650 in every hour, from yesterday to three days ahead.
-fn with_usual_plans(scene: fn()) {
-  with_usual_channels(() => {
-    for day in [yesterday] + days_from_today { must_upload(day, forecast_a()) }
-
-    scene()
-  })
-}
-
-// Returns each hour's channel and alternate, as in "7120/5357". The page and the sheet have to
-// agree.
-fn pairs(day: Str) -> List<Text> {
-  on_sheet = sheet_rows(day)[1..].map(row => "{row[2]}/{row[3]}")
-  expect page_rows("/plans/{day}").map(row => "{row[1]}/{row[2]}".replace(" kHz", "")) == on_sheet
-  on_sheet
-}
-
 test "an alternate is the best channel that's at least 50 kHz from the first" {
   with_usual_plans(() => {
     for day in [yesterday] + days_from_today { expect pairs(day) == all_day("7120/5357") }
@@ -538,13 +445,6 @@ test "an alternate is the best channel that's at least 50 kHz from the first" {
   })
 }
 
-// The first hours have two eligible channels that are close together, then one, and then none.
-fn narrowing_day() -> List<SentHour> {
-  var hours = forecast_a()
-  for hour, luf_khz in [7000, 7110, 9500] { hours[hour].luf_khz = luf_khz }
-  hours
-}
-
 test "an hour falls back on a close alternate, and says when it has none" {
   with_usual_plans(() => {
     must_upload(tomorrow, narrowing_day())
@@ -552,16 +452,6 @@ test "an hour falls back on a close alternate, and says when it has none" {
       == ["7120/7100", "7120/No alternate", "No eligible channel/No alternate", "7120/5357"]
     expect anonymous().get("/").body.contains("Channel</th>\n    <th scope=\"col\">Alternate</th>")
   })
-}
-
-fn now_notice() -> Text {
-  notice = anonymous().get("/").body.cut_text("Now, in the").1 else panic("there's no notice")
-  notice.cut_text("</p>").0
-    .replace("<strong>", "")
-    .replace("</strong>", "")
-    .words()
-    .list()
-    .join(" ")
 }
 
 test "the notice for the current hour gives its alternate" {
@@ -576,45 +466,6 @@ test "the notice for the current hour gives its alternate" {
 }
 
 // ## Closures
-
-// This has plain types, so that a test can send what the server should refuse. As it stands, it's
-// the evening closure that most of these tests make.
-data SentClosure is Json {
-  channel_khz: Int = 7120,
-  first_day: Text = "2027-03-02",
-  last_day: Text?,
-  start_hour: Int = 22,
-  hours: Int = 4,
-  reason: Text = "Broadcaster",
-}
-
-fn evening() -> SentClosure { SentClosure { last_day: tomorrow } }
-
-// Each number gives another closure of the same hours.
-fn evening_number(number: Int) -> SentClosure {
-  SentClosure { ..evening(), reason: "Station {number}" }
-}
-
-fn close(sent: SentClosure) -> Reply { coordinator().post("/closures", json.encode(sent)) }
-
-// Returns the new closure's id.
-fn must_close(sent: SentClosure) -> Int {
-  reply = close(sent)
-  expect reply.status() == 201
-  reply.int_at("id")
-}
-
-fn listed_closures() -> Text { anonymous().get("/closures").json_at("closures") }
-
-fn listed_ids() -> List<Int> {
-  reply = anonymous().get("/closures")
-  List.filled_by(reply.int_at("closures.size"), at => reply.int_at("closures.{at}.id"))
-}
-
-// Returns the usual plan's pairs, with another in the given hours.
-fn usual_except(hours: [Int], pair: Text = "7100/5357") -> List<Text> {
-  List.filled_by(24, hour => if hours.has(hour) { copy pair } else { "7120/5357" })
-}
 
 fn all_sheets() -> List<List<List<Text>>> {
   ([yesterday] + days_from_today).map(day => sheet_rows(day))
@@ -779,8 +630,6 @@ test "there can be 200 current closures, even if several race for the last place
   })
 }
 
-fn lift(id: Int) -> Reply { coordinator().delete("/closures/{id}") }
-
 test "lifting one of two closures that overlap leaves the other in force" {
   with_usual_plans(() => {
     first = must_close(evening())
@@ -830,22 +679,6 @@ test "only the coordinator lifts a closure, and only one that's there" {
   })
 }
 
-// Returns each closure on the day's page as its channel, its hours and its reason, which is still
-// HTML.
-fn shown_closures(day: Str) -> List<Text> {
-  items = anonymous().get("/plans/{day}").body.split_text("<li>").list()
-  items[1..].map(item => {
-    parts = [("<strong>", " kHz"), ("(UTC): ", "."), (`<div class="reason">`, "</div>")]
-    parts
-      .map(
-        ((start, end)) => copy (item.cut_text(start).1 else panic("a part is missing")).cut_text(
-          end
-        ).0
-      )
-      .join("|")
-  })
-}
-
 test "a page lists the closures of its own hours, and shows a reason's markup as text" {
   with_usual_plans(() => {
     first = must_close(SentClosure { ..evening(), reason: "<b>Radar</b> & noise" })
@@ -881,42 +714,6 @@ test "today's page lists a closure of a withdrawn channel, and a past day's list
 }
 
 // ## Carrying over
-
-// Returns the day that the plan is carried over from, or "" if it isn't. The page has to say the
-// same above its table as the sheet does in every row.
-fn carried_from(day: Str) -> Text {
-  (page, rows) = (anonymous().get("/plans/{day}"), sheet_rows(day)[1..].map(row => copy row[8]))
-  source = rows[0]
-  expect page.status() == 200 and rows == all_day(source)
-  if source == "" {
-    expect not page.body.lower_ascii().contains("carried")
-  } else {
-    notice = "No forecast for this day. Carried over from {source}."
-    expect page.body.cut_text("<table").0.contains(notice)
-  }
-
-  source
-}
-
-fn forecast_a() -> List<SentHour> { steady(3000, 9000) }  // 7120/5357
-fn forecast_b() -> List<SentHour> { steady(3000, 6000) }  // 5357/3600
-fn forecast_c() -> List<SentHour> { steady(7110, 9000) }  // 7120/No alternate
-
-fn with_usual_channels(scene: fn()) {
-  with_server(() => {
-    must_license(usual_channels)
-    scene()
-  })
-}
-
-fn must_upload(day: Str, hours: [SentHour]) { expect upload(day, hours).status() == 204 }
-
-fn has_no_plan(day: Str) -> Bool {
-  ["/plans/{day}", "/plans/{day}/sheet.csv"].all(path => {
-    reply = anonymous().get(path)
-    reply.status() == 404 and reply.contains("no forecast has been uploaded")
-  })
-}
 
 test "today and tomorrow are carried over from yesterday, in their usual form" {
   with_usual_channels(() => {
@@ -1153,10 +950,6 @@ test "the database refuses a plan that's carried over from its own day, or from 
 
 // ## A closure that's sent again
 
-fn radar() -> SentClosure {
-  SentClosure { first_day: today, last_day: today, start_hour: 10, hours: 2, reason: "Radar" }
-}
-
 test "a closure that's sent again gets the same reply and changes nothing, so one lifting ends it" {
   with_usual_channels(() => {
     must_upload(today, forecast_c())
@@ -1313,8 +1106,6 @@ test "a forecast in megahertz that's already saved stays, and is still rebuilt" 
 
 // ## Past days
 
-const without_7120: List<Int> = [3600, 5357, 7100, 10_130]
-
 test "a day that was carried over keeps the plan that it ended with, until it gets its own" {
   with_usual_channels(() => {
     must_upload(yesterday, forecast_a())
@@ -1449,14 +1240,6 @@ test "a body can have 65,536 bytes, and no more" {
 
 // ## Midnight
 
-// The server goes by the database's clock.
-fn move_clock_to(utc: Str) {
-  with db.Pool = db.new_pool(), db.Db = test_db.of_scene() {
-    now = db.snapshot(tx => database.now(edit tx))
-    move_clock((time.parse(utc) else panic("not a time")) - now)
-  }
-}
-
 test "a change of channels reaches a day's plan up to midnight UTC, and not after it" {
   with_server(() => {
     must_license([7100])
@@ -1490,33 +1273,6 @@ test "the furthest day that can be forecast moves on at midnight UTC" {
 }
 
 // ## A clock that's set back
-
-fn closed_all_day(channel_khz: Int) -> SentClosure {
-  SentClosure { ..endless(channel_khz), start_hour: 0, hours: 24 }
-}
-
-// Sets the clock back, and lets a minute pass. A reply at the start of that is either a 503, or the
-// same as at its end.
-fn set_clock_back(by: Duration) {
-  wait(30s)  // A nightly rebuild may be due.
-  move_clock(-by)
-  paths = model_days.flat_map(day => ["/plans/{day}", "/plans/{day}/sheet.csv"]) + ["/"]
-  early = paths.map(path => anonymous().get(path))
-  wait(1m)
-  for at, path in paths {
-    settled = anonymous().get(path)
-    expect settled.status() != 503 and (early[at].status() == 503 or early[at].body == settled.body)
-  }
-}
-
-// Today's plan still names both.
-fn withdraw_7120_and_close_5357_after_midnight() {
-  must_upload(today, forecast_a())
-  move_clock_to("{tomorrow}T00:05:00Z")
-  must_license(without_7120)
-  _ = must_close(closed_all_day(5357))
-  expect pairs(today) == all_day("7120/5357")
-}
 
 test "a day that stops being past follows the channels and the closures, and ends with that plan" {
   with_usual_channels(() => {
@@ -1661,15 +1417,6 @@ test "the upgrade mends the plans that a clock left out of date, and keeps the o
 
 // ## The time of the build
 
-// The page and every row of the sheet have to give the same one.
-fn built(day: Str) -> Text {
-  rows = sheet_rows(day)
-  shown = rows[1][7]
-  expect rows[1..].map(row => row[7]) == all_day(shown)
-  expect anonymous().get("/plans/{day}").contains("Built {shown} UTC")
-  shown
-}
-
 test "an upload or a change of channels moves the time of each plan that it rebuilds" {
   with_server(() => {
     days = [yesterday, today, tomorrow]
@@ -1763,34 +1510,6 @@ test "a forecast or a list of channels that's sent again rebuilds its plans from
 }
 
 // ## Access to every route
-
-fn endless(channel_khz: Int) -> SentClosure {
-  SentClosure { channel_khz, first_day: today, last_day: none }
-}
-
-// Returns a method, a path and each kind of body for each route, including any that's added later.
-fn every_request() -> List<(Text, Text, Text)> {
-  var requests = List<(Text, Text, Text)>()
-  for (method, pattern) in scenarios.served_routes() {
-    bodies: List<Text> = if method == "GET" {
-      [""]
-    } else {
-      [
-        channels_body([4000]),
-        forecast_body(steady(0, 5000)),
-        json.encode(endless(3600)),
-        json.encode(endless(4000)),
-        "",
-      ]
-    }
-
-    for path in scenarios.fill_in_path(pattern, [copy today, copy tomorrow, "4000", "1"]) {
-      for body in bodies { requests.push((method, path, body)) }
-    }
-  }
-
-  requests
-}
 
 fn call_every_route(client: TestClient) -> List<Reply> {
   every_request().map(((method, path, body)) => client.call(method, path, body))
@@ -1905,22 +1624,6 @@ fn reads_of_channels(edit tx: db.Tx) -> Int {
 }
 
 // ## The database's own rules
-
-// Runs the statements in one transaction, as a faulty route or another program might.
-fn commit(statements: [sql.Statement]) {
-  with db.Pool = db.new_pool(), db.Db = test_db.of_scene() {
-    db.transaction(tx => for statement in statements { tx.execute(statement) })
-  }
-}
-
-// Returns the name of the rule that stops the commit, if one does.
-fn rule_broken_by(statements: [sql.Statement]) -> Text? {
-  commit(statements) catch error.Error { status: 500, cause: :rejected, reason, .. } {
-    return copy reason.trim_prefix("it broke the rule ")
-  }
-
-  none
-}
 
 // Leaves the day's plan as the only one, so that a refusal can't be on account of another.
 fn upload_alone(day: Str) {
@@ -2412,14 +2115,9 @@ fn model_plan(
   })
 }
 
-fn sheet_lines(day: Str) -> List<Text> { sheet_rows(day)[1..].map(row => row[1..7].join("|")) }
-
-// These run to the last day that a scene's forecasts can be carried over to.
-const model_days: List<Str> = [yesterday, today, tomorrow, day_3, day_4, "2027-03-05"]
-
 data ModelPlan { lines: List<Text>, source: Int? }
 
-// The maps are keyed by a day's position in model_days.
+// The maps are keyed by a day's position in nearby_days.
 data Model {
   scale: Int,
   hours_since_yesterday: Int = 24 + 9,
@@ -2436,7 +2134,7 @@ fn Model.is_current(self, closed: [Int]) -> Bool { closed.any(hour => hour / 24 
 
 // The model plans every day afresh, so a day that the server should have rebuilt and didn't shows.
 fn Model.replan(edit self) {
-  for number in @today()..model_days.size { @plan(number) }
+  for number in @today()..nearby_days.size { @plan(number) }
 }
 
 // Goes by the day's own forecast, or the latest of the three days before it.
@@ -2454,7 +2152,7 @@ fn Model.shown(self, number: Int) -> ModelPlan? {
 }
 
 fn Model.upload(edit self, number: Int, hours: List<SentHour>) {
-  must_upload(model_days[number], hours.reversed())
+  must_upload(nearby_days[number], hours.reversed())
   if @forecasts.get(number) == hours { return }
   @forecasts[number] = hours
   @plan(number)
@@ -2518,8 +2216,8 @@ fn Model.close(edit self, khz: Int, drawn: Spell) {
   spell = Spell { ..drawn, channel: 0 }  // Two positions can pick the same channel.
   reply = close(SentClosure {
     channel_khz: khz,
-    first_day: model_days[spell.first],
-    last_day: spell.last.map(day => copy model_days[day]),
+    first_day: nearby_days[spell.first],
+    last_day: spell.last.map(day => copy nearby_days[day]),
     start_hour: spell.start_hour,
     hours: spell.hours,
   })
@@ -2544,7 +2242,7 @@ fn Model.close(edit self, khz: Int, drawn: Spell) {
 
   // Every day that will have a plan counts, even if it isn't shown yet.
   var lost = List<Text>()
-  for number, day in model_days {
+  for number, day in nearby_days {
     otherwise = without.planned.get(number) else continue
     for hour, line in @planned[number].lines {
       if line.contains("No eligible") and not otherwise.lines[hour].contains("No eligible") {
@@ -2558,7 +2256,7 @@ fn Model.close(edit self, khz: Int, drawn: Spell) {
 
 fn Model.compare(edit self) {
   expect listed_ids() == @closures.filter(made => @is_current(made.closed)).map(made => made.id)
-  for number, day in model_days {
+  for number, day in nearby_days {
     if @shown(number) is some(ModelPlan { lines, source }) {
       // A past day's sheet stays whole, and any other that changes has a later time.
       sheet = sheet_rows(day)
@@ -2569,7 +2267,7 @@ fn Model.compare(edit self) {
       @records[number] = sheet
 
       expect sheet_lines(day) == lines
-      expect carried_from(day) == (source.map(earlier => copy model_days[earlier]) else "")
+      expect carried_from(day) == (source.map(earlier => copy nearby_days[earlier]) else "")
       expect page_rows("/plans/{day}").map(row => row.join("|").replace(" kHz", "")) == lines
       expect shown_closures(day) == @closures.filter_map(made => {
         starts = made.closed
