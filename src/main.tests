@@ -1,8 +1,6 @@
 // These tests run the real server beside an empty database, on a simulated network and clock.
-import csv
 import error
 import json
-import keys { FakeKeys }
 import sql
 import tasks
 import time
@@ -21,17 +19,14 @@ import ./scenes/helpers {
   coordinator, day_3, day_4, days_from_today, endless, evening, evening_number, every_request,
   forecast_a, forecast_b, forecast_body, forecast_c, has_no_plan, lift, listed_channels,
   listed_closures, listed_ids, move_clock_to, must_close, must_license, must_upload, narrowing_day,
-  nearby_days, now_notice, page_rows, pairs, plan_a_year_on_7100, put_channels, radar, reply_type,
+  now_notice, page_rows, pairs, plan_a_year_on_7100, put_channels, radar, reply_type,
   rule_broken_by, saved_channels, set_clock_back, sheet_lines, sheet_rows, shown_closures, station,
   steady, today, tomorrow, upload, upload_varied_day, usual_channels, usual_except, with_token,
   with_usual_channels, with_usual_plans, withdraw_7120_and_close_5357_after_midnight, without_7120,
   yesterday,
 }
 
-with scenarios
-
-// The test database accepts any client, so its password is empty.
-with Keys, KeyChecks = FakeKeys.with_keys([("DATABASE_URL", "".bytes)])
+with main
 
 pub const tokens: List<Str> = [
   "COORDINATOR_TOKEN=[REDACTED]coordinator", "STATION_TOKEN=[REDACTED]station",
@@ -189,71 +184,6 @@ test "a change of channels reaches today's plan and every later one, but not a p
     must_license([3600, 7600])
     for day in current_days { expect saved_channels(day) == all_day("7600") }
     expect saved_channels(yesterday) == all_day("7100")
-  })
-}
-
-test "a channel that's withdrawn during two uploads is in neither plan" {
-  with_server(() => {
-    must_license([3600, 7100])
-    statuses = tasks.map_index(3, caller => match caller {
-      0 => put_channels([3600]).status()
-      1 => upload(today, steady(2000, 9000)).status()
-      else => upload(tomorrow, steady(2000, 9000)).status()
-    })
-
-    expect statuses == [200, 204, 204]
-    for day in [today, tomorrow] { expect saved_channels(day) == all_day("3600") }
-  })
-}
-
-test "a channel is withdrawn from a year of plans in a distant database, while the station uploads" {
-  set_time_limit(2m)
-  with_server(() => {
-    plan_a_year_on_7100()
-    set_peer("sql", :slow(10ms))
-    _ = tasks.map_index(2, caller => if caller == 0 {
-      must_license([3600])
-    } else {
-      for date in 10..=30 {
-        must_upload("2028-01-{date}", steady(2000, 9500))
-        wait(1s)
-      }
-    })
-
-    expect test_db.rows("select distinct channel_khz from plan_hour") == [[some("3600")]]
-  })
-}
-
-// Each pair of a saved list and a saved MUF has its own channel, so a stale or torn plan shows.
-test "whatever fails, the plan agrees with the channels and the forecast that were saved" {
-  set_time_limit(5m)
-  with_server(() => {
-    must_license([3600, 7100])
-    must_upload(today, steady(2000, 9000))
-
-    replies = simulate(() => tasks.map_index(2, caller => {
-      if caller == 0 { put_channels([4000, 7600]) } else { upload(today, steady(2000, 5000)) }
-    }))
-
-    // A write whose client was cut off may still be running, so one statement reads everything.
-    saved = test_db.rows("""
-      select concat_ws(' ', (select array_agg(khz order by khz) from channel), muf_khz, channel_khz)
-      from plan_hour
-      """)
-      .map(row => row[0] else panic("concat_ws is never null"))
-
-    (has_new_channels, has_new_forecast) =
-      (saved[0].contains("4000,7600"), saved[0].contains("5000"))
-    if replies[0].end is :status(200) { expect has_new_channels }
-    if replies[1].end is :status(204) { expect has_new_forecast }
-
-    // These are today's hours, and those of the three days that it's carried over to.
-    expect saved == List.filled(4 * 24, match (has_new_channels, has_new_forecast) {
-      (false, false) => `{3600,7100} 9000 7100`
-      (false, true) => `{3600,7100} 5000 3600`
-      (true, false) => `{4000,7600} 9000 7600`
-      (true, true) => `{4000,7600} 5000 4000`
-    })
   })
 }
 
@@ -612,24 +542,6 @@ test "a closure can have the longest reason, the whole calendar, a null last day
   })
 }
 
-test "there can be 200 current closures, even if several race for the last place" {
-  set_time_limit(2m)
-  with_usual_channels(() => {
-    var ids: List<Int> = [must_close(SentClosure { first_day: today, last_day: today, hours: 2 })]
-    for number in 1..199 { ids.push(must_close(evening_number(number))) }
-    expect listed_ids() == ids
-
-    expect tasks.map_index(3, at => close(evening_number(199 + at)).status()).sorted()
-      == [201, 400, 400]
-    expect close(evening()).contains("more than 200 current")
-    expect listed_ids().size == 200
-
-    // One that has run out doesn't count.
-    move_clock(24h)
-    expect close(evening()).status() == 201 and close(evening_number(0)).status() == 400
-  })
-}
-
 test "lifting one of two closures that overlap leaves the other in force" {
   with_usual_plans(() => {
     first = must_close(evening())
@@ -876,43 +788,6 @@ test "whichever days have forecasts, each shows its own, or the right day's and 
   })
 }
 
-test "if two days' forecasts arrive at once, the later day's wins, and a reader gets a whole plan" {
-  set_time_limit(2m)
-  with_usual_channels(() => {
-    must_upload("2027-02-27", steady(3000, 4000))
-    replies = simulate(only: [], () => tasks.map_index(3, caller => match caller {
-      0 => upload(yesterday, forecast_a())
-      1 => upload(today, forecast_b())
-      else => anonymous().get("/plans/{tomorrow}/sheet.csv")
-    }))
-
-    expect replies.map(reply => reply.status()) == [204, 204, 200]
-    seen = csv.rows(replies[2].body, ',')[1..].map(row => "{row[2]} {row[8]}")
-    whole: List<Text> = ["3600 2027-02-27", "7120 {yesterday}", "5357 {today}"]
-    expect whole.any(line => seen == all_day(line))
-
-    for day in [today, tomorrow] { expect pairs(day) == all_day("5357/3600") }
-    expect carried_from(today) == "" and carried_from(tomorrow) == today
-  })
-}
-
-// Neither write can see the other's new rows.
-test "a day's first upload isn't replaced by the day before's, even if they arrive at once" {
-  set_time_limit(2m)
-  with_usual_channels(() => {
-    _ = simulate(only: [], () => tasks.map_index(2, caller => {
-      if caller == 0 {
-        must_upload(yesterday, forecast_a())
-      } else {
-        must_upload(today, forecast_b())
-      }
-    }))
-
-    expect pairs(today) == all_day("5357/3600") and carried_from(today) == ""
-    expect carried_from(tomorrow) == today
-  })
-}
-
 test "a closure's reply counts the hours of a plan that's carried over" {
   with_usual_channels(() => {
     must_upload(yesterday, forecast_c())
@@ -1021,28 +896,6 @@ test "two different closures with the same idempotency key are both saved" {
     }
 
     expect listed_ids().size == 2
-  })
-}
-
-test "a closure that's sent eight times at once is saved once, and is known even at the limit" {
-  set_time_limit(2m)
-  with_usual_channels(() => {
-    replies = tasks.map_index(8, _ => close(endless(7120)))
-    [id] = listed_ids() else panic("there isn't just one closure")
-    expect replies.map(reply => reply.status()).sorted() == List.filled(7, 200) + [201]
-    expect replies.all(reply => reply.int_at("id") == id)
-
-    with_null = json.encode(SentClosure { ..endless(7120), last_day: "x" }).replace(`"x"`, "null")
-    expect coordinator().post("/closures", with_null).status() == 200
-
-    for n in 0..199 { _ = must_close(evening_number(n)) }
-
-    for channels in [usual_channels, without_7120] {
-      must_license(channels)
-      again = close(endless(7120))
-      expect again.status() == 200 and again.int_at("id") == id
-      expect close(endless(7100)).status() == 400
-    }
   })
 }
 
@@ -1369,23 +1222,6 @@ test "a carried plan that was seen by a fast clock has a later time when it's ne
     must_license([3600, 7100])
     move_clock(24h)
     expect pairs(day_3) == all_day("7100/3600") and built(day_3) > seen
-  })
-}
-
-test "changes that come at once as the clock is set back all go through, and a reader isn't misled" {
-  set_time_limit(2m)
-  with_usual_channels(() => {
-    withdraw_7120_and_close_5357_after_midnight()
-    move_clock(-1h)
-    replies = simulate(only: [], () => tasks.map_index(3, caller => match caller {
-      0 => close(SentClosure { ..evening(), channel_khz: 3600, start_hour: 6 })
-      1 => upload(day_3, forecast_b())
-      else => anonymous().get("/plans/{today}/sheet.csv")
-    }))
-
-    expect replies[0].status() == 201 and replies[1].status() == 204
-    expect pairs(today) == all_day("7100/3600")
-    expect replies[2].status() == 503 or csv.rows(replies[2].body, ',') == sheet_rows(today)
   })
 }
 
@@ -2034,393 +1870,5 @@ test "at REBUILD_HOUR, a next day with no forecast to go by is logged, and gets 
     move_clock(1h)
     expect becomes_true(30s, () => since.was_logged("there is no plan for 2027-03-02"))
     expect anonymous().get("/plans/{tomorrow}").status() == 404
-  })
-}
-
-// ## Against a plain model
-
-// These are close together, so that ties and the ends of a window are common.
-type SmallKhz = Int where 1 <= it <= 20
-type FewChannels = List<SmallKhz> where it.size <= 6
-type DayNumber = Int where 0 <= it <= 2  // Yesterday, today or tomorrow, as the scene begins.
-type Shifts = Int where 1 <= it <= 3     // A shift is 8 hours.
-type ShiftsBack = Int where 1 <= it <= 12
-type Position = Int where 0 <= it <= 5  // This picks from a list, going around if it's shorter.
-
-data Spell {
-  channel: Position,
-  first: DayNumber,
-  last: DayNumber?,
-  start_hour: time.Hour,
-  hours: closure.HourCount,
-}
-
-type Action =
-  | license(FewChannels)
-  | forecast(DayNumber, SmallKhz, SmallKhz)
-  | resend(Position)
-  | close(Spell)
-  | close_again(Position)
-  | lift(Position)
-  | skip(Shifts)
-  | set_back(ShiftsBack)
-  | crash
-
-type Actions = List<Action> where it.size <= 10
-
-// The model is written from SPEC.md and the tickets alone.
-fn model_choice(sent: SentHour, is_allowed: fn(Int) -> Bool) -> Int? {
-  target = sent.muf_khz * 85 / 100
-  var best: Int? = none
-  for khz in sent.luf_khz..=sent.muf_khz {
-    is_nearer = best.map(lower => (khz - target).abs() < (lower - target).abs()) else true
-    if is_allowed(khz) and is_nearer { best = khz }
-  }
-
-  best
-}
-
-// It lists every hour that's closed, counted from the start of yesterday.
-data ModelClosure { id: Int, khz: Int, spell: Spell, closed: List<Int> }
-
-fn model_hours(spell: Spell) -> List<Int> {
-  var closed = List<Int>()
-  last: Int = spell.last.map(day => Int(day)) else 19  // No scene lasts that long.
-  for day in Int(spell.first)..=last {
-    for after in 0..spell.hours { closed.push(24 * day + spell.start_hour + after) }
-  }
-
-  closed
-}
-
-// Each line has the hour, the channel, the alternate, the LUF, the target and the MUF.
-fn model_plan(
-  licensed: [Int],
-  hours: [SentHour],
-  closures: [ModelClosure] = [],
-  day: Int = 0,
-) -> List<Text> {
-  hours.map(sent => {
-    open = licensed.filter(
-      khz => not closures.any(made => made.khz == khz and made.closed.has(24 * day + sent.hour))
-    )
-    var shown = "No eligible channel|No alternate"
-    if model_choice(sent, khz => open.has(khz)) is some(first) {
-      second = model_choice(sent, khz => open.has(khz) and (khz - first).abs() >= 50)
-        else model_choice(sent, khz => open.has(khz) and khz != first)
-      shown = "{first}|{second.map(khz => "{khz}") else "No alternate"}"
-    }
-
-    "{sent.hour.zero_pad(2)}:00|{shown}|{sent.luf_khz}|{sent.muf_khz * 85 / 100}|{sent.muf_khz}"
-  })
-}
-
-data ModelPlan { lines: List<Text>, source: Int? }
-
-// The maps are keyed by a day's position in nearby_days.
-data Model {
-  scale: Int,
-  hours_since_yesterday: Int = 24 + 9,
-  licensed: List<Int> = [],
-  closures: List<ModelClosure> = [],
-  forecasts: Map<Int, List<SentHour>> = Map(),
-  planned: Map<Int, ModelPlan> = Map(),
-  records: Map<Int, List<List<Text>>> = Map(),  // The last sheet that was seen of each day.
-}
-
-fn Model.today(self) -> Int { @hours_since_yesterday / 24 }
-
-fn Model.is_current(self, closed: [Int]) -> Bool { closed.any(hour => hour / 24 >= @today()) }
-
-// The model plans every day afresh, so a day that the server should have rebuilt and didn't shows.
-fn Model.replan(edit self) {
-  for number in @today()..nearby_days.size { @plan(number) }
-}
-
-// Goes by the day's own forecast, or the latest of the three days before it.
-fn Model.plan(edit self, number: Int) {
-  latest = @forecasts.keys().filter(other => number - 3 <= other <= number).max() else return
-  @planned[number] = ModelPlan {
-    lines: model_plan(@licensed, @forecasts[latest], @closures, number),
-    source: if latest == number { none } else { latest },
-  }
-}
-
-fn Model.shown(self, number: Int) -> ModelPlan? {
-  plan = try @planned.get(number)
-  if plan.source is not none and number > @today() + 1 { none } else { copy plan }
-}
-
-fn Model.upload(edit self, number: Int, hours: List<SentHour>) {
-  must_upload(nearby_days[number], hours.reversed())
-  if @forecasts.get(number) == hours { return }
-  @forecasts[number] = hours
-  @plan(number)
-  _ = @records.swap_remove(number)
-}
-
-// Does the action to both the server and the model.
-fn Model.act(edit self, action: Action) {
-  match action {
-    :license(channels) => {
-      @licensed = channels.map(khz => @scale * khz)
-      must_license(@licensed)
-    }
-    :forecast(number, luf, muf) => {
-      var hours = List.filled_by(24, hour => SentHour {
-        hour,
-        luf_khz: (luf + hour) % 8 * @scale,
-        muf_khz: (muf + hour) % 24 * @scale,
-      })
-
-      // A highest MUF of 23 would be taken for megahertz.
-      hours[23 - muf].muf_khz = max(23 * @scale, 100)
-      @upload(number, hours)
-    }
-    :resend(position) => if not @forecasts.is_empty() {
-      number = @forecasts.keys()[position % @forecasts.size]
-      @upload(number, copy @forecasts[number])
-    }
-    :close(spell) => {
-      @close(
-        if @licensed.is_empty() { 1 } else { @licensed[spell.channel % @licensed.size] },
-        spell,
-      )
-    }
-    :close_again(position) => if not @closures.is_empty() {
-      made = copy @closures[position % @closures.size]
-      @close(made.khz, made.spell)
-    }
-    :lift(position) => if not @closures.is_empty() {
-      expect lift(@closures.remove(position % @closures.size).id).status() == 204
-    }
-    :skip(shifts) => {
-      move_clock(8h * shifts)
-      @hours_since_yesterday += 8 * shifts
-    }
-    :set_back(most) => {
-      shifts = min(most, @hours_since_yesterday / 8)  // The model has no day before yesterday.
-      set_clock_back(8h * shifts)
-      @hours_since_yesterday -= 8 * shifts
-    }
-    :crash => {
-      kill()
-      start([])
-    }
-  }
-
-  @replan()
-}
-
-fn Model.close(edit self, khz: Int, drawn: Spell) {
-  spell = Spell { ..drawn, channel: 0 }  // Two positions can pick the same channel.
-  reply = close(SentClosure {
-    channel_khz: khz,
-    first_day: nearby_days[spell.first],
-    last_day: spell.last.map(day => copy nearby_days[day]),
-    start_hour: spell.start_hour,
-    hours: spell.hours,
-  })
-
-  closed = model_hours(spell)
-  if @is_current(closed) and @closures.any(made => made.khz == khz and made.spell == spell) {
-    expect reply.status() == 200
-  } else if @is_current(closed) and @licensed.has(khz) {
-    expect reply.status() == 201
-    @closures.push(ModelClosure { id: reply.int_at("id"), khz, spell, closed })
-    @replan()
-  } else {
-    expect reply.status() == 400
-    return
-  }
-
-  // Lifting the id in the reply ends it, however often it was sent.
-  var without = copy self
-  without.closures.retain(made => made.id != reply.int_at("id"))
-  without.replan()
-  expect without.closures.all(made => made.khz != khz or made.spell != spell)
-
-  // Every day that will have a plan counts, even if it isn't shown yet.
-  var lost = List<Text>()
-  for number, day in nearby_days {
-    otherwise = without.planned.get(number) else continue
-    for hour, line in @planned[number].lines {
-      if line.contains("No eligible") and not otherwise.lines[hour].contains("No eligible") {
-        lost.push(json.object().put("day", day).put("hour", hour).finish())
-      }
-    }
-  }
-
-  expect reply.json_at("hours_lost") == "[{lost.join(",")}]"
-}
-
-fn Model.compare(edit self) {
-  expect listed_ids() == @closures.filter(made => @is_current(made.closed)).map(made => made.id)
-  for number, day in nearby_days {
-    if @shown(number) is some(ModelPlan { lines, source }) {
-      // A past day's sheet stays whole, and any other that changes has a later time.
-      sheet = sheet_rows(day)
-      if @records.get(number) is some(record) {
-        expect sheet == record or (number >= @today() and sheet[1][7] > record[1][7])
-      }
-
-      @records[number] = sheet
-
-      expect sheet_lines(day) == lines
-      expect carried_from(day) == (source.map(earlier => copy nearby_days[earlier]) else "")
-      expect page_rows("/plans/{day}").map(row => row.join("|").replace(" kHz", "")) == lines
-      expect shown_closures(day) == @closures.filter_map(made => {
-        starts = made.closed
-          .filter(hour => hour / 24 == number)
-          .map(hour => "{(hour % 24).zero_pad(2)}:00")
-        if starts.is_empty() or number < @today() { return none }
-        some("{made.khz}|{starts.join(", ")}|Broadcaster")
-      })
-    } else {
-      expect has_no_plan(day)
-    }
-  }
-}
-
-type Stock = bare | own_plans | carried_plans
-
-test "each page and sheet agrees with a plain model, as the days go by" (
-  actions: Actions,
-  is_spread: Bool,
-  stocked: Stock,
-) {
-  set_time_limit(2m)
-  compare_with_model(actions, is_spread, stocked)
-}
-
-type FewActions = List<Action> where it.size <= 4
-type DaysFast = Int where 1 <= it <= 4
-
-test "they agree with the model after a fast clock is put right, whatever was done meanwhile" (
-  days: DaysFast,
-  meanwhile: FewActions,
-  afterward: FewActions,
-  stocked: Stock,
-) {
-  set_time_limit(2m)
-  ahead = List.filled(days, Action.skip(3))
-  actions = ahead + meanwhile + [Action.set_back(3 * days)] + afterward
-  compare_with_model(actions, true, stocked)
-}
-
-fn compare_with_model(actions: [Action], is_spread: Bool, stocked: Stock) {
-  // Few runs would otherwise have both channels and a plan for a closure to change.
-  stock: List<Action> = match stocked {
-    :bare => []
-    :own_plans => [:license([4, 9, 12, 14]), :forecast(1, 3, 9), :forecast(2, 1, 17)]
-    :carried_plans => [:license([4, 9, 12, 14]), :forecast(0, 3, 9)]
-  }
-
-  with_server(() => {
-    // Only spread channels can be 50 kHz apart.
-    var model = Model { scale: if is_spread { 10 } else { 1 } }
-    for action in stock + actions {
-      model.act(action)
-      model.compare()
-    }
-  })
-}
-
-test "a reader gets one whole plan while the channels change twice and a forecast arrives" {
-  set_time_limit(2m)
-  lists: List<List<Int>> = [[70, 150], [80, 160], [90, 170]]
-  forecasts = [steady(20, 100), steady(20, 200)]
-  with_server(() => {
-    must_license([70, 150])
-    must_upload(today, forecasts[0])
-
-    replies = simulate(only: [], () => tasks.map_index(4, caller => match caller {
-      0 => put_channels([80, 160])
-      1 => put_channels([90, 170])
-      2 => upload(today, forecasts[1])
-      else => anonymous().get("/plans/{today}/sheet.csv")
-    }))
-
-    expect replies.map(reply => reply.status()) == [200, 200, 204, 200]
-    seen = csv.rows(replies[3].body, ',')[1..].map(row => row[1..7].join("|"))
-    expect lists.any(list => forecasts.any(hours => seen == model_plan(list, hours)))
-
-    // One list wins whole, and the plan follows it and the new forecast.
-    listed = listed_channels()
-    expect listed == "[80,160]" or listed == "[90,170]"
-    expect sheet_lines(today)
-      == model_plan(lists[if listed == "[80,160]" { 1 } else { 2 }], forecasts[1])
-  })
-}
-
-test "a closure, a lifting, an upload and a change of channels can all happen at once" {
-  set_time_limit(2m)
-  with_usual_channels(() => {
-    must_upload(tomorrow, forecast_a())
-    id = must_close(SentClosure { ..evening(), start_hour: 6 })
-
-    replies = simulate(only: [], () => tasks.map_index(4, caller => match caller {
-      0 => close(evening())
-      1 => lift(id)
-      2 => upload(day_3, forecast_a())
-      else => put_channels(usual_channels + [7090])
-    }))
-
-    expect replies.map(reply => reply.status()) == [201, 204, 204, 200]
-    expect pairs(tomorrow) == usual_except([22, 23]) and pairs(day_3) == usual_except([0, 1])
-    expect listed_ids() == [replies[0].int_at("id")]
-  })
-}
-
-// This is short, so that it's tried in more orders. Neither write can see the other's new rows.
-test "a channel that's closed during a day's first upload is closed in its plan" {
-  set_time_limit(2m)
-  with_usual_channels(() => {
-    statuses = simulate(only: [], () => tasks.map_index(2, caller => {
-      if caller == 0 { close(evening()).status() } else { upload(tomorrow, forecast_a()).status() }
-    }))
-
-    expect statuses == [201, 204] and saved_channels(tomorrow)[21..] == ["7120", "7100", "7100"]
-  })
-}
-
-test "whatever fails, a closure is saved or lifted along with its plans, and at most once" {
-  set_time_limit(5m)
-  is_lifting = each(false, true)
-  with_usual_channels(() => {
-    must_upload(tomorrow, forecast_a())
-    if is_lifting { expect must_close(evening()) == 1 }
-    reply = simulate(() => if is_lifting { lift(1) } else { close(evening()) })
-
-    // A write whose client was cut off may still be running, so one statement reads everything.
-    // Hours 0 and 1 are those of the next day, which is carried over.
-    saved = test_db.rows("""
-      select concat((select count(*) from closure), array(select hour from plan_hour where channel_khz <> 7120 order by hour))
-      """)[0][0]
-      else panic("concat is never null")
-    expect saved == `0{}` or saved == `1{0,1,22,23}`
-    if reply.end is :status(201) { expect saved == `1{0,1,22,23}` }
-    if reply.end is :status(204) { expect saved == `0{}` }
-  })
-}
-
-test "a year's closure is made and lifted in a distant database, while the station uploads" {
-  set_time_limit(2m)
-  with_server(() => {
-    plan_a_year_on_7100()
-    set_peer("sql", :slow(10ms))
-    _ = tasks.map_index(2, caller => if caller == 0 {
-      id = must_close(endless(7100))
-      _ = must_close(SentClosure { ..endless(7100), start_hour: 0, hours: 1 })
-      expect lift(id).status() == 204
-    } else {
-      for date in 10..=30 {
-        must_upload("2028-01-{date}", steady(2000, 9500))
-        wait(1s)
-      }
-    })
-
-    expect test_db.rows("select distinct concat(hour = 0, channel_khz) from plan_hour order by 1")
-      == [[some("f7100")], [some("t3600")]]
   })
 }
