@@ -168,6 +168,10 @@ pub fn sheet_rows(day: Str) -> List<List<Text>> {
   csv.rows(anonymous().get("/plans/{day}/sheet.csv").body, ',')
 }
 
+pub fn all_sheets() -> List<List<List<Text>>> {
+  ([yesterday] + days_from_today).map(day => sheet_rows(day))
+}
+
 pub fn sheet_lines(day: Str) -> List<Text> { sheet_rows(day)[1..].map(row => row[1..7].join("|")) }
 
 // Returns each hour's channel and alternate, as in "7120/5357". The page and the sheet have to

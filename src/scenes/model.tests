@@ -14,15 +14,10 @@ with main
 
 // These are close together, so that ties and the ends of a window are common.
 type SmallKhz = Int where 1 <= it <= 20
-
 type FewChannels = List<SmallKhz> where it.size <= 6
-
 pub type DayNumber = Int where 0 <= it <= 2  // Yesterday, today or tomorrow, as the scene begins.
-
-type Shifts = Int where 1 <= it <= 3  // A shift is 8 hours.
-
+type Shifts = Int where 1 <= it <= 3         // A shift is 8 hours.
 type ShiftsBack = Int where 1 <= it <= 12
-
 pub type Position = Int where 0 <= it <= 5  // This picks from a list, going around if it's shorter.
 
 pub data Spell {
@@ -272,7 +267,6 @@ test "each page and sheet agrees with a plain model, as the days go by" (
 }
 
 type FewActions = List<Action> where it.size <= 4
-
 type DaysFast = Int where 1 <= it <= 4
 
 test "they agree with the model after a fast clock is put right, whatever was done meanwhile" (
