@@ -2,30 +2,29 @@
 import json
 import sql
 import server/db { Schema }
-import server/scenarios {
-  Reply, anonymous, becomes_true, checkpoint, consistently, kill, move_clock, set_peer, start, wait,
-}
+import server/scenarios { Reply, anonymous, becomes_true, kill, move_clock, set_peer, start, wait }
 import server/test_db
 import ./scenes/helpers {
-  SentClosure, SentHour, all_day, all_sheets, built, carried_from, close, closed_all_day, commit,
-  coordinator, day_3, day_4, days_from_today, endless, evening, evening_number, forecast_a,
-  forecast_b, forecast_c, has_no_plan, lift, listed_channels, listed_closures, listed_ids,
-  move_clock_to, must_close, must_license, must_upload, narrowing_day, now_notice, page_rows, pairs,
-  put_channels, radar, reply_type, saved_channels, set_clock_back, sheet_lines, sheet_rows,
-  shown_closures, station, steady, today, tomorrow, upload, upload_varied_day, usual_channels,
-  usual_except, with_usual_channels, with_usual_plans, withdraw_7120_and_close_5357_after_midnight,
-  without_7120, yesterday,
+  SentClosure, SentHour, all_day, all_sheets, built, carried_from, close, commit, coordinator,
+  day_3, day_4, days_from_today, endless, evening, evening_number, forecast_a, forecast_b,
+  forecast_c, has_no_plan, lift, listed_channels, listed_closures, listed_ids, move_clock_to,
+  must_close, must_license, must_upload, narrowing_day, now_notice, page_rows, pairs, put_channels,
+  radar, reply_type, saved_channels, sheet_lines, sheet_rows, shown_closures, station, steady,
+  today, tomorrow, upload, upload_varied_day, usual_channels, usual_except, with_usual_channels,
+  with_usual_plans, without_7120, yesterday,
 }
 
 with main
 
-pub const tokens: List<Str> = [
+const tokens: List<Str> = [
   "COORDINATOR_TOKEN=test-token-of-the-coordinator", "STATION_TOKEN=test-token-of-the-station",
 ]
 
-pub fn with_server(scene: fn()) {
-  test_db.run(main, database.Migrations.steps, settings: tokens, scene)
+pub fn with_settings(others: List<Str>, scene: fn()) {
+  test_db.run(main, database.Migrations.steps, settings: tokens + others, scene)
 }
+
+pub fn with_server(scene: fn()) { with_settings([], scene) }
 
 // The database has had just its first steps, and then the inserts. The server runs the other steps.
 pub fn with_old_database(steps_run: Int, inserts: [Sql], scene: fn()) {
@@ -651,27 +650,6 @@ test "a plan is carried over hour for hour, and follows a corrected forecast but
   })
 }
 
-test "the nightly warning names the day that's carried over from, and midnight moves the days on" {
-  with_usual_channels(() => {
-    must_upload(yesterday, forecast_a())
-    wait(30s)
-    since = checkpoint()
-    move_clock(13h)
-    warning = "warning: {tomorrow} has no forecast, so its plan is carried over from {yesterday}"
-    expect becomes_true(30s, () => since.was_logged(warning))
-    expect built(tomorrow).starts_with("{today} 22:0") and carried_from(tomorrow) == yesterday
-
-    move_clock_to("{today}T23:59:59Z")
-    expect carried_from(today) == yesterday and has_no_plan(day_3)
-
-    move_clock_to("{tomorrow}T00:00:00Z")
-    for day in [today, tomorrow, day_3] { expect carried_from(day) == yesterday }
-
-    move_clock_to("{day_3}T00:00:00Z")
-    expect carried_from(day_3) == yesterday and has_no_plan(day_4)
-  })
-}
-
 test "a plan that's carried over follows a change of channels, though the past day's doesn't" {
   with_usual_channels(() => {
     must_upload(yesterday, forecast_a())
@@ -889,77 +867,6 @@ test "a forecast in megahertz that's already saved stays, and is still rebuilt" 
   })
 }
 
-// ## Past days
-
-test "a day that was carried over keeps the plan that it ended with, until it gets its own" {
-  with_usual_channels(() => {
-    must_upload(yesterday, forecast_a())
-    record = sheet_rows(today)
-    move_clock_to("{tomorrow}T00:00:00Z")
-    expect sheet_rows(today) == record
-    expect pairs(today) == all_day("7120/5357") and carried_from(today) == yesterday
-    expect anonymous().get("/plans/{today}").contains("This day has passed")
-
-    must_license(without_7120)
-    must_upload(yesterday, forecast_b())
-    expect sheet_rows(today) == record and built(today) == record[1][7]
-    for day in [tomorrow, day_3] {
-      expect pairs(day) == all_day("5357/3600") and carried_from(day) == yesterday
-    }
-
-    move_clock(24h)
-    expect has_no_plan(day_4)
-    must_upload(today, forecast_b())
-    expect pairs(today) == all_day("5357/3600") and carried_from(today) == ""
-  })
-}
-
-test "a past day's forecast can be sent again without changing its sheet, and another replaces it" {
-  with_usual_channels(() => {
-    day = "2027-02-27"
-    must_upload(day, forecast_a())
-    record = sheet_rows(day)
-    must_license(without_7120)
-
-    must_upload(day, forecast_a().reversed())
-    expect sheet_rows(day) == record and pairs(day) == all_day("7120/5357")
-    expect has_no_plan(yesterday)
-    expect pairs(today) == all_day("7100/5357") and carried_from(today) == day
-
-    must_upload(day, forecast_b())
-    expect pairs(day) == all_day("5357/3600") and built(day) > record[1][7]
-  })
-}
-
-test "a past day's first forecast is its own, even if it's the same as the one carried over" {
-  with_usual_channels(() => {
-    must_upload(yesterday, forecast_a())
-    move_clock(24h)
-    must_license(without_7120)
-    must_upload(today, forecast_a())
-    expect pairs(today) == all_day("7100/5357") and carried_from(today) == ""
-  })
-}
-
-test "a past day that was carried over ignores a later forecast and a closure, until it gets its own" {
-  with_usual_channels(() => {
-    must_upload("2027-02-27", forecast_a())
-    move_clock_to("{tomorrow}T00:05:00Z")
-    must_upload(yesterday, forecast_b())
-    expect pairs(today) == all_day("7120/5357") and carried_from(today) == "2027-02-27"
-    for day in [tomorrow, day_3] {
-      expect pairs(day) == all_day("5357/3600") and carried_from(day) == yesterday
-    }
-
-    record = sheet_rows(today)
-    _ = must_close(SentClosure { ..closed_all_day(7120), first_day: "2027-02-27" })
-    expect sheet_rows(today) == record and shown_closures(today) == []
-
-    must_upload(today, forecast_a())
-    expect pairs(today) == all_day("7100/5357") and carried_from(today) == ""
-  })
-}
-
 // ## The ends of the ranges
 
 test "the lowest and the highest frequencies are accepted, and shown on the page and the sheet" {
@@ -1020,287 +927,5 @@ test "a body can have 65,536 bytes, and no more" {
     expect listed_channels() == json.encode(usual_channels)
     expect coordinator().put("/channels", body.pad_end(65_536)).status() == 200
     expect listed_channels() == "[7100]"
-  })
-}
-
-// ## Midnight
-
-test "a change of channels reaches a day's plan up to midnight UTC, and not after it" {
-  with_server(() => {
-    must_license([7100])
-    for day in [today, tomorrow] { must_upload(day, steady(2000, 9000)) }
-
-    move_clock_to("{today}T23:59:59Z")
-    must_license([3600])
-    for day in [today, tomorrow] { expect saved_channels(day) == all_day("3600") }
-    expect anonymous().get("/").body.contains("23:00 UTC hour: <strong>3600 kHz")
-    expect not anonymous().get("/plans/{today}").contains("has passed")
-    last_sheet = sheet_rows(today)
-
-    move_clock_to("{tomorrow}T00:00:00Z")
-    must_license([5357])
-    expect saved_channels(tomorrow) == all_day("5357")
-    expect anonymous().get("/").body.contains("00:00 UTC hour: <strong>5357 kHz")
-    expect sheet_rows(today) == last_sheet
-    expect anonymous().get("/plans/{today}").contains("This day has passed")
-  })
-}
-
-test "the furthest day that can be forecast moves on at midnight UTC" {
-  with_server(() => {
-    move_clock_to("{today}T23:59:59Z")
-    expect upload("2028-03-02", steady(2000, 9000)).status() == 400
-
-    move_clock_to("{tomorrow}T00:00:00Z")
-    must_upload("2028-03-02", steady(2000, 9000))
-    expect upload("2028-03-03", steady(2000, 9000)).status() == 400
-  })
-}
-
-// ## A clock that's set back
-
-test "a day that stops being past follows the channels and the closures, and ends with that plan" {
-  with_usual_channels(() => {
-    withdraw_7120_and_close_5357_after_midnight()
-    earlier = built(today)
-
-    set_clock_back(1h)
-    expect pairs(today) == all_day("7100/3600") and built(today) > earlier
-    expect now_notice() == "23:00 UTC hour: 7100 kHz. Alternate: 3600 kHz."
-
-    record = sheet_rows(today)
-    move_clock(1h)
-    expect sheet_rows(today) == record
-  })
-}
-
-test "it does so with nobody asking, even if the server or the database was down at the time" {
-  is_server_down = each(false, true)
-  with_usual_channels(() => {
-    withdraw_7120_and_close_5357_after_midnight()
-    if is_server_down { kill() } else { set_peer("sql", :down) }
-    move_clock(-1h)
-    wait(5m)
-    if is_server_down { start([]) } else { set_peer("sql", :ok) }
-    wait(30s)
-    expect saved_channels(today) == all_day("7100")
-  })
-}
-
-test "a carried day that stops being past follows a lifting, and the forecast that it now goes by" {
-  with_usual_channels(() => {
-    must_upload(yesterday, forecast_a())
-    id = must_close(closed_all_day(5357))
-    expect pairs(today) == all_day("7120/3600")
-
-    move_clock_to("{tomorrow}T00:05:00Z")
-    expect lift(id).status() == 204
-    must_upload(yesterday, forecast_b())
-    expect pairs(today) == all_day("7120/3600")
-
-    set_clock_back(1h)
-    expect pairs(today) == all_day("5357/3600") and carried_from(today) == yesterday
-  })
-}
-
-test "a day that stops being past is carried over from a forecast that came meanwhile" {
-  had_plan = each(false, true)
-  with_usual_channels(() => {
-    if had_plan { must_upload("2027-02-27", forecast_a()) }
-    move_clock_to("{tomorrow}T00:05:00Z")
-    must_upload(yesterday, forecast_a())
-    expect if had_plan { carried_from(today) == "2027-02-27" } else { has_no_plan(today) }
-
-    set_clock_back(1h)
-    expect pairs(today) == all_day("7120/5357") and carried_from(today) == yesterday
-  })
-}
-
-test "a day that stops being past keeps its time if its plan is still right" {
-  with_usual_plans(() => {
-    record = sheet_rows(today)
-    move_clock_to("{tomorrow}T00:05:00Z")
-    must_license(usual_channels + [20_000])
-    set_clock_back(1h)
-    expect sheet_rows(today) == record
-  })
-}
-
-test "a closure that has run out is current again when the clock is set back to its day" {
-  with_usual_channels(() => {
-    must_upload(today, forecast_a())
-    id = must_close(radar())
-    move_clock_to("{tomorrow}T00:05:00Z")
-    expect listed_ids() == [] and close(radar()).status() == 400
-
-    move_clock_to("{today}T23:05:00Z")
-    expect listed_ids() == [id]
-    again = close(radar())
-    expect again.status() == 200 and again.int_at("id") == id
-    expect pairs(today) == usual_except([10, 11])
-  })
-}
-
-test "a carried plan that was seen by a fast clock has a later time when it's next seen changed" {
-  // By that clock, the day was either tomorrow or past.
-  ahead = each(24h, 96h)
-  with_usual_channels(() => {
-    must_upload(today, forecast_a())
-    move_clock(ahead)
-    must_license([3600, 7120])
-    seen = built(day_3)
-
-    move_clock(-ahead)
-    must_license([3600, 7100])
-    move_clock(24h)
-    expect pairs(day_3) == all_day("7100/3600") and built(day_3) > seen
-  })
-}
-
-// ## The time of the build
-
-test "an upload or a change of channels moves the time of each plan that it rebuilds" {
-  with_server(() => {
-    days = [yesterday, today, tomorrow]
-    move_clock_to("{today}T10:00:00Z")
-    for day in reverse days { must_upload(day, steady(2000, 9000)) }
-    for day in days { expect built(day) == "{today} 10:00:00" }
-
-    move_clock_to("{today}T11:22:33Z")
-    must_upload(today, steady(2000, 5000))
-    expect built(today) == "{today} 11:22:33"
-    for day in [yesterday, tomorrow] { expect built(day) == "{today} 10:00:00" }
-
-    move_clock_to("{today}T13:14:15Z")
-    must_license([3600])
-    for day in [today, tomorrow] { expect built(day) == "{today} 13:14:15" }
-    expect built(yesterday) == "{today} 10:00:00"
-
-    move_clock_to("{today}T14:00:00Z")
-    expect upload(today, []).status() == 400 and put_channels([0]).status() == 400
-    expect built(today) == "{today} 13:14:15"
-  })
-}
-
-test "a newer sheet has a later time, even within a second or if the clock is set back" {
-  with_server(() => {
-    move_clock_to("{today}T10:00:00Z")
-    must_upload(today, steady(2000, 9000))
-    expect built(today) == "{today} 10:00:00"
-    must_license([3600, 7100])
-    expect built(today) == "{today} 10:00:01"
-    must_upload(today, steady(2000, 5000))
-    expect built(today) == "{today} 10:00:02"
-
-    move_clock_to("{today}T09:59:00Z")
-    must_license([4000])
-    expect built(today) == "{today} 10:00:03"
-  })
-}
-
-test "a plan that's carried over has its own time, which moves on with each change to it" {
-  with_usual_channels(() => {
-    move_clock_to("{today}T10:00:00Z")
-    must_upload("2027-02-27", forecast_a())
-    expect built(today) == "{today} 10:00:00"
-    must_upload(yesterday, forecast_b())
-    expect built(today) == "{today} 10:00:01"
-    must_license([3600, 7120])
-    expect built(today) == "{today} 10:00:02"
-
-    _ = must_close(evening())
-    expect built(today) == "{today} 10:00:02" and built(tomorrow) == "{today} 10:00:03"
-    must_upload(today, forecast_a())
-    expect built(today) == "{today} 10:00:03" and built(tomorrow) == "{today} 10:00:04"
-    expect built(yesterday) == "{today} 10:00:00"
-  })
-}
-
-test "a run of uploads doesn't put the time of a past or a later day ahead of the clock" {
-  with_server(() => {
-    move_clock_to("{today}T10:00:00Z")
-    days: List<Str> = ["2027-02-27", yesterday, day_3, day_4, "2027-03-05"]
-    for day in days { must_upload(day, forecast_a()) }
-    for day in days { expect built(day) == "{today} 10:00:00" }
-  })
-}
-
-// Returns the days from yesterday to the day after tomorrow to which the change gives a later time.
-fn days_rebuilt_by(change: fn()) -> List<Str> {
-  days: List<Str> = [yesterday, today, tomorrow, day_3]
-  earlier = days.map(day => built(day))
-  change()
-  var rebuilt = List<Str>()
-  for at, day in days {
-    expect built(day) >= earlier[at]
-    if built(day) > earlier[at] { rebuilt.push(day) }
-  }
-
-  rebuilt
-}
-
-test "a forecast or a list of channels that's sent again rebuilds its plans from today on" {
-  with_usual_channels(() => {
-    for day in [yesterday, day_3] { must_upload(day, forecast_a()) }
-    expect days_rebuilt_by(() => must_upload(yesterday, forecast_a())) == [today, tomorrow]
-    expect days_rebuilt_by(() => must_upload(day_3, forecast_a())) == [day_3]
-    expect days_rebuilt_by(() => must_license(usual_channels)) == [today, tomorrow, day_3]
-
-    for day in [yesterday, today, tomorrow, day_3] { expect pairs(day) == all_day("7120/5357") }
-    for day in [today, tomorrow] { expect carried_from(day) == yesterday }
-  })
-}
-
-// ## The nightly rebuild
-
-// This goes around the routes and the database's rules, so that nothing but the nightly job can
-// bring it into a plan.
-fn license_in_database(khz: Int) {
-  commit([
-    "alter table channel disable trigger channels_changed",
-    "insert into channel values ({khz})",
-    "alter table channel enable trigger channels_changed",
-  ])
-}
-
-test "each night, the next day's plan is rebuilt, and no other" {
-  with_server(() => {
-    for day in [today, tomorrow, day_3] { must_upload(day, steady(2000, 9000)) }
-
-    license_in_database(7100)
-
-    move_clock(12h + 58m)
-    expect consistently(30s, () => saved_channels(tomorrow) == all_day("none"))
-
-    move_clock(2m)
-    expect becomes_true(30s, () => saved_channels(tomorrow) == all_day("7100"))
-    expect anonymous().get("/plans/{tomorrow}").contains("Built 2027-03-01 22:0")
-    for day in [today, day_3] { expect saved_channels(day) == all_day("none") }
-
-    move_clock(24h)
-    expect becomes_true(30s, () => saved_channels(day_3) == all_day("7100"))
-  })
-}
-
-test "a night that the server missed is made up when it starts" {
-  with_server(() => {
-    must_upload(tomorrow, steady(2000, 9000))
-    license_in_database(7100)
-    wait(30s)
-    kill()
-    wait(14h)
-    start([])
-    expect becomes_true(30s, () => saved_channels(tomorrow) == all_day("7100"))
-  })
-}
-
-test "at REBUILD_HOUR, a next day with no forecast to go by is logged, and gets no plan" {
-  test_db.run(main, database.Migrations.steps, settings: tokens + ["REBUILD_HOUR=10"], () => {
-    upload_varied_day("2027-02-26")
-    wait(30s)
-    since = checkpoint()
-    move_clock(1h)
-    expect becomes_true(30s, () => since.was_logged("there is no plan for 2027-03-02"))
-    expect anonymous().get("/plans/{tomorrow}").status() == 404
   })
 }
