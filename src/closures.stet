@@ -2,16 +2,16 @@
 import error
 import format { Flat }
 import json { Json }
-import sql { Row }
 import time { Date }
 import server/db { Tx }
 import server/http { Anyone }
-import server/row
 import server/verbs { Verbs }
 import ./access { Coordinator }
 import ./closure { Closure }
 import ./database
 import ./plans { DayHour }
+import ./saved_channels
+import ./saved_closures { SavedClosure }
 
 pub fn add_routes(edit router: http.Router<Text>) {
   router.query("GET /closures", list_closures)
@@ -25,24 +25,12 @@ pub fn add_routes(edit router: http.Router<Text>) {
 
 const max_current = 200
 
-data SavedClosure is Json { id: Int, closure: Flat<Closure> }
-SavedClosure is Row
-
 data ClosureList is Json { closures: List<SavedClosure> }
 data Closed is Json { saved: Flat<SavedClosure>, hours_lost: List<DayHour> }
 
 fn list_closures(_: Anyone, edit tx: Tx) -> ClosureList {
   today = database.today(edit tx)
-  ClosureList { closures: current_closures(edit tx, today) }
-}
-
-// The oldest is first.
-fn current_closures(edit tx: Tx, today: Date) -> List<SavedClosure> {
-  tx.all<SavedClosure>("""
-    select * from {access.closures()}
-    where coalesce(last_day, 'infinity') >= {today}::date - 1 order by id
-    """)
-    .filter(saved => saved.closure.value.is_current(today))
+  ClosureList { closures: saved_closures.current(edit tx, today) }
 }
 
 // A request that matches a current closure changes nothing, since its first reply may have been
@@ -50,36 +38,39 @@ fn current_closures(edit tx: Tx, today: Date) -> List<SavedClosure> {
 fn close(coordinator: Coordinator, edit tx: Tx, new: Closure) -> http.Response {
   // The plans are rebuilt once the closure has been saved, and a failure isn't hidden.
   claim if succeeds {
-    after insert_closure(_, _, saved) returned _ { plans.rebuild_affected(_, saved) returned _ }
+    after saved_closures.insert(_, _, saved) returned _ {
+      plans.rebuild_affected(_, saved) returned _
+    }
   }
 
   claim if succeeds {
-    insert_closure(closure: new) returned _
-      or (last current_closures returned current
+    saved_closures.insert(closure: new) returned _
+      or (last saved_closures.current returned current
         and current.any(other => other.closure.value == new))
   }
 
-  claim before insert_closure { plans.catch_up returned _ }
-  claim before insert_closure(_, _, saved) {
-    (last plans.licensed_channels returned licensed and licensed.has(saved.channel_khz))
+  claim before saved_closures.insert { plans.catch_up returned _ }
+  claim before saved_closures.insert(_, _, saved) {
+    (last saved_channels.licensed returned licensed and licensed.has(saved.channel_khz))
       and (last database.today returned day and saved.is_current(day))
-      and (last current_closures returned current and current.size < 200)
+      and (last saved_closures.current returned current and current.size < 200)
   }
 
   // It's never saved beside a twin, which would keep the channel closed once this one is lifted.
-  claim before insert_closure(_, _, saved) {
-    last current_closures returned current and current.all(other => other.closure.value != saved)
+  claim before saved_closures.insert(_, _, saved) {
+    last saved_closures.current returned current
+      and current.all(other => other.closure.value != saved)
   }
 
   plans.catch_up(edit tx)
   today = database.today(edit tx)
-  current = current_closures(edit tx, today)
+  current = saved_closures.current(edit tx, today)
   if current.first_where(saved => saved.closure.value == new) is some(same) {
     return closed_reply(200, same.id, new, plans.hours_lost_to(edit tx, new))
   }
 
   check_allowed(edit tx, new, today, current.size)
-  id = insert_closure(coordinator, edit tx, new)
+  id = saved_closures.insert(coordinator, edit tx, new)
   closed_reply(201, id, new, plans.rebuild_affected(edit tx, new))
 }
 
@@ -94,7 +85,7 @@ fn closed_reply(
 }
 
 fn check_allowed(edit tx: Tx, new: Closure, today: Date, current_count: Int) {
-  if not plans.licensed_channels(edit tx).has(new.channel_khz) {
+  if not saved_channels.licensed(edit tx).has(new.channel_khz) {
     fail error.bad_request("that channel isn't licensed")
   }
 
@@ -107,33 +98,16 @@ fn check_allowed(edit tx: Tx, new: Closure, today: Date, current_count: Int) {
   }
 }
 
-// Returns its id.
-fn insert_closure(coordinator: Coordinator, edit tx: Tx, closure: Closure) -> Int {
-  row.required(tx.execute_one<Int>("""
-    insert into {access.closures_to_change(coordinator)}
-      (channel_khz, first_day, last_day, start_hour, hours, reason)
-    values ({closure.channel_khz}, {closure.first_day}, {closure.last_day},
-      {closure.start_hour}, {closure.hours}, {closure.reason})
-    returning id
-    """))
-}
-
 fn lift(coordinator: Coordinator, edit tx: Tx, id: Int) {
   // The plans are rebuilt once the closure is gone, and a failure isn't hidden.
   claim if succeeds {
-    after delete_closure returned lifted { plans.rebuild_affected(_, lifted) returned _ }
+    after saved_closures.delete returned lifted { plans.rebuild_affected(_, lifted) returned _ }
   }
 
-  claim if succeeds { delete_closure(id: id) returned _ }
-  claim before delete_closure { plans.catch_up returned _ }
+  claim if succeeds { saved_closures.delete(id: id) returned _ }
+  claim before saved_closures.delete { plans.catch_up returned _ }
 
   plans.catch_up(edit tx)
-  lifted = delete_closure(coordinator, edit tx, id)
+  lifted = saved_closures.delete(coordinator, edit tx, id)
   _ = plans.rebuild_affected(edit tx, lifted)
-}
-
-fn delete_closure(coordinator: Coordinator, edit tx: Tx, id: Int) -> Closure {
-  tx.execute_one<Closure>(
-    "delete from {access.closures_to_change(coordinator)} where id = {id} returning *"
-  ) else fail error.not_found("there's no such closure, or it has been lifted")
 }

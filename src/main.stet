@@ -16,23 +16,25 @@ import ./forecasts
 import ./nightly
 import ./pages
 import ./plans
+import ./saved_channels
+import ./saved_closures
 import ./sheet
 
 // The claims of these functions keep the plans in step with the channels and the closures, and no
 // route or job can go around them.
 claim never uses Db.write except [
-  channels.write_channels,
-  closures.insert_closure,
-  closures.delete_closure,
+  saved_channels.replace,
+  saved_closures.insert,
+  saved_closures.delete,
   plans.build,
   plans.write_in_step,
 ]
 
-claim never uses access.channels_to_change except [channels.write_channels]
-claim never uses channels.write_channels except [channels.replace_channels]
-claim never uses access.closures_to_change except [closures.insert_closure, closures.delete_closure]
-claim never uses closures.insert_closure except [closures.close]
-claim never uses closures.delete_closure except [closures.lift]
+claim never uses access.channels_to_change except [saved_channels.replace]
+claim never uses saved_channels.replace except [channels.replace_channels]
+claim never uses access.closures_to_change except [saved_closures.insert, saved_closures.delete]
+claim never uses saved_closures.insert except [closures.close]
+claim never uses saved_closures.delete except [closures.lift]
 
 claim never uses plans.write_in_step except [plans.catch_up]
 

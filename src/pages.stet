@@ -10,6 +10,7 @@ import ./closure { Closure }
 import ./database { Day }
 import ./day_plan { PlannedHour }
 import ./plans { Plan }
+import ./saved_closures
 
 pub fn add_routes(edit router: http.Router<Text>) {
   router.query("GET /", show_today)
@@ -32,7 +33,7 @@ fn respond(edit tx: Tx, day: Date) -> http.Response {
       closures: List<Closure> = if day < time.date(now) {
         []
       } else {
-        plans.closures_near(edit tx, [day])
+        saved_closures.near(edit tx, [day])
       }
 
       day_page(200, day, "{plan_section(plan, now)}{closures_section(day, closures)}")

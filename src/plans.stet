@@ -17,6 +17,8 @@ import ./choice { Channel }
 import ./closure { Closure }
 import ./database
 import ./day_plan { Forecast, NewForecast, PlannedHour, Prediction }
+import ./saved_channels
+import ./saved_closures
 
 // The hours are in order. A day that had passed before alternates were introduced has none
 // recorded. `carried_from` is none if the day has its own forecast.
@@ -101,7 +103,7 @@ pub fn is_behind() -> Bool {
 // no longer are. It also records that the days before today may miss this one.
 pub fn catch_up(edit tx: Tx) {
   claim before build(_, used, days) {
-    (last licensed_channels returned saved and used == saved)
+    (last saved_channels.licensed returned saved and used == saved)
       and (last in_step returned known
         and (last outdated(_, first, final) returned found
           and first == known.today
@@ -116,7 +118,7 @@ pub fn catch_up(edit tx: Tx) {
   InStep { today, since } = in_step(edit tx)
   if today < since {
     days = outdated(edit tx, today, since)
-    licensed = licensed_channels(edit tx)
+    licensed = saved_channels.licensed(edit tx)
     _ = build(edit tx, licensed, days)
   }
 
@@ -133,8 +135,8 @@ fn outdated(edit tx: Tx, first: Date, last: Date) -> List<DayForecast> {
   earliest_source = first.plus_days(-carry.max_days) else panic("the calendar hasn't begun")
   saved = saved_plans(edit tx, earliest_source, last)
   due = forecasts_due(saved, first).filter(given => first <= given.day <= last)
-  licensed = licensed_channels(edit tx)
-  closures = closures_near(edit tx, due.map(given => given.day))
+  licensed = saved_channels.licensed(edit tx)
+  closures = saved_closures.near(edit tx, due.map(given => given.day))
   due.filter(given => not saved.any(plan => plan.follows(licensed, closures, given)))
 }
 
@@ -160,7 +162,7 @@ pub fn save_forecast(_: Station, edit tx: Tx, day: Date, forecast: NewForecast) 
   // The day, unless it's past and already has this forecast, and those that it's carried over to
   // are planned from this forecast, and from the channels that are saved.
   claim before build(_, used, days) {
-    (last licensed_channels returned saved and used == saved)
+    (last saved_channels.licensed returned saved and used == saved)
       and (last is_past_repeat(_, checked, sent) returned is_repeat
         and checked == day
         and sent == forecast
@@ -175,7 +177,7 @@ pub fn save_forecast(_: Station, edit tx: Tx, day: Date, forecast: NewForecast) 
 
   claim if succeeds { build returned _ }
 
-  licensed = licensed_channels(edit tx)
+  licensed = saved_channels.licensed(edit tx)
   later = days_carried_to(edit tx, day)
   days = if is_past_repeat(edit tx, day, forecast) { later } else { [day] + later }
   _ = build(edit tx, licensed, days.map(planned => DayForecast {
@@ -216,13 +218,13 @@ fn forecast_days_after(edit tx: Tx, day: Date) -> List<Date> {
 pub fn rebuild_from_today(edit tx: Tx) {
   // It builds the days that it finds, and no others, from what's saved.
   claim before build(_, used, days) {
-    (last licensed_channels returned saved and used == saved)
+    (last saved_channels.licensed returned saved and used == saved)
       and (last forecasts_from_today returned found and days == found)
   }
 
   claim if succeeds { build returned _ }
 
-  licensed = licensed_channels(edit tx)
+  licensed = saved_channels.licensed(edit tx)
   days = forecasts_from_today(edit tx)
   _ = build(edit tx, licensed, days)
 }
@@ -235,7 +237,7 @@ pub DayHour is Json
 pub fn rebuild_affected(edit tx: Tx, closure: Closure) -> List<DayHour> {
   // Of the days that it finds, it builds just those in which the closure has an hour.
   claim before build(_, used, days) {
-    (last licensed_channels returned saved and used == saved)
+    (last saved_channels.licensed returned saved and used == saved)
       and (last hours_from_today returned found
         and days == forecasts_by_day(found.filter(row => closure.affects(row.day))))
   }
@@ -249,7 +251,7 @@ pub fn rebuild_affected(edit tx: Tx, closure: Closure) -> List<DayHour> {
 
   claim if succeeds { build returned _ }
 
-  licensed = licensed_channels(edit tx)
+  licensed = saved_channels.licensed(edit tx)
   earlier = hours_from_today(edit tx).filter(row => closure.affects(row.day))
   rebuilt = build(edit tx, licensed, forecasts_by_day(earlier))
   hours_lost(earlier, rebuilt)
@@ -261,9 +263,9 @@ pub fn hours_lost_to(edit tx: Tx, closure: Closure) -> List<DayHour> {
   saved = hours_from_today(edit tx).filter(row => closure.affects(row.day))
   if saved.is_empty() { return [] }
 
-  licensed = licensed_channels(edit tx)
+  licensed = saved_channels.licensed(edit tx)
   days = forecasts_by_day(saved)
-  var others = closures_near(edit tx, days.map(given => given.day))
+  var others = saved_closures.near(edit tx, days.map(given => given.day))
   _ = others.remove(others.find(closure) else panic("a closure is near the days that it affects"))
   hours_lost(days.flat_map(given => rows_for(licensed, others, given)), saved)
 }
@@ -295,7 +297,7 @@ fn hours_lost(earlier: [HourRow], rebuilt: [HourRow]) -> List<DayHour> {
 // Plans a day again from its saved forecast, which it has to have.
 pub fn rebuild(edit tx: Tx, day: Date) {
   claim before build(_, used, days) {
-    (last licensed_channels returned saved and used == saved)
+    (last saved_channels.licensed returned saved and used == saved)
       and (last saved_forecast(_, read_day) returned forecast
         and read_day == day
         and days == [DayForecast { day, forecast }])
@@ -303,22 +305,9 @@ pub fn rebuild(edit tx: Tx, day: Date) {
 
   claim if succeeds { build returned _ }
 
-  licensed = licensed_channels(edit tx)
+  licensed = saved_channels.licensed(edit tx)
   forecast = saved_forecast(edit tx, day)
   _ = build(edit tx, licensed, [DayForecast { day, forecast }])
-}
-
-pub fn licensed_channels(edit tx: Tx) -> List<Channel> {
-  tx.all<Channel>("select khz from {access.channels()}")
-}
-
-// Returns every closure that affects any of the days, oldest first, and maybe some that don't.
-pub fn closures_near(edit tx: Tx, days: [Date]) -> List<Closure> {
-  first = days.min_by(day => day.day_number()) else return []
-  tx.all<Closure>("""
-    select * from {access.closures()}
-    where coalesce(last_day, 'infinity') >= {first}::date - 1 and first_day <= any({days}) order by id
-    """)
 }
 
 data HourRow is Row { day: Date, planned: PlannedHour }
@@ -363,7 +352,7 @@ fn forecast_in(hours: [PlannedHour]) -> Forecast {
 fn build(edit tx: Tx, licensed: [Channel], days: [DayForecast]) -> List<HourRow> {
   // The rows that it saves are those of each day's plan in turn, under the closures that are saved.
   claim before Tx.insert_all<access.PlanHours, sql.Everyone, HourRow>(_, _, saved, _) {
-    last closures_near(_, asked) returned found
+    last saved_closures.near(_, asked) returned found
       and asked == days.map(given => given.day)
       and saved == days.flat_map(given => rows_for(licensed, found, given))
   }
@@ -373,7 +362,7 @@ fn build(edit tx: Tx, licensed: [Channel], days: [DayForecast]) -> List<HourRow>
   }
 
   dates = days.map(given => given.day)
-  closures = closures_near(edit tx, dates)
+  closures = saved_closures.near(edit tx, dates)
   rows = days.flat_map(given => rows_for(licensed, closures, given))
 
   // A sheet shows whole seconds, so each build of a day needs a later second than the last that
