@@ -9,7 +9,8 @@ import server/verbs { Verbs }
 import ./access { Coordinator }
 import ./closure { Closure }
 import ./database
-import ./plans { DayHour }
+import ./plan { DayHour }
+import ./plans
 import ./saved_channels
 import ./saved_closures { SavedClosure }
 

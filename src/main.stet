@@ -26,7 +26,7 @@ claim never uses Db.write except [
   saved_channels.replace,
   saved_closures.insert,
   saved_closures.delete,
-  plans.build,
+  plans.save,
   plans.write_in_step,
 ]
 
@@ -37,6 +37,8 @@ claim never uses saved_closures.insert except [closures.close]
 claim never uses saved_closures.delete except [closures.lift]
 
 claim never uses plans.write_in_step except [plans.catch_up]
+
+claim never uses plans.save except [plans.build]
 
 claim never uses plans.build except [
   plans.catch_up,

@@ -17,12 +17,12 @@ pub fn run(hour: Hour) {
 fn rebuild_next_day(edit tx: Tx) {
   plans.catch_up(edit tx)
   day = database.today(edit tx).plus_days(1) else panic("the calendar has ended")
-  plan = plans.find(edit tx, day)
+  saved = plans.find(edit tx, day)
     else return tx.log_after_commit("warning: there is no plan for {day}, since it has no forecast")
 
   plans.rebuild(edit tx, day)
   tx.log_after_commit("rebuilt the plan for {day}")
-  if plan.carried_from is some(source) {
+  if saved.plan.carried_from is some(source) {
     tx.log_after_commit("warning: {day} has no forecast, so its plan is carried over from {source}")
   }
 }

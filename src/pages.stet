@@ -9,7 +9,7 @@ import server/verbs { Verbs }
 import ./closure { Closure }
 import ./database { Day }
 import ./day_plan { PlannedHour }
-import ./plans { Plan }
+import ./plans { SavedPlan }
 import ./saved_closures
 
 pub fn add_routes(edit router: http.Router<Text>) {
@@ -26,7 +26,7 @@ fn show_day(_: Anyone, edit tx: Tx, day: Day) -> http.Response { respond(edit tx
 
 fn respond(edit tx: Tx, day: Date) -> http.Response {
   match plans.find(edit tx, day) {
-    some(plan) => {
+    some(saved) => {
       now = database.now(edit tx)
 
       // A past plan may have been built under other closures than those that are saved now.
@@ -36,7 +36,7 @@ fn respond(edit tx: Tx, day: Date) -> http.Response {
         saved_closures.near(edit tx, [day])
       }
 
-      day_page(200, day, "{plan_section(plan, now)}{closures_section(day, closures)}")
+      day_page(200, day, "{plan_section(saved, now)}{closures_section(day, closures)}")
     }
     none => day_page(
       404,
@@ -104,24 +104,26 @@ fn day_link(target: Date?, label: Str) -> Html {
   "<a href='/plans/{day}'>{label}</a>"
 }
 
-fn plan_section(plan: Plan, now: Moment) -> Html {
+fn plan_section(saved: SavedPlan, now: Moment) -> Html {
   today = time.date(now)
-  current_hour: Int? = if plan.day == today { time.time_of_day(now).hour } else { none }
-  rows = plan.hours.map(planned => hour_row(plan, planned, planned.prediction.hour == current_hour))
+  current_hour: Int? = if saved.plan.day == today { time.time_of_day(now).hour } else { none }
+  rows = saved.plan.hours.map(
+    planned => hour_row(saved, planned, planned.prediction.hour == current_hour)
+  )
 
-  notice: Html = if plan.hours.first_where(planned => planned.prediction.hour == current_hour)
+  notice: Html = if saved.plan.hours.first_where(planned => planned.prediction.hour == current_hour)
       is some(current) {
-    now_notice(plan, current)
-  } else if plan.day < today {
+    now_notice(saved, current)
+  } else if saved.plan.day < today {
     "<p class='notice'>This day has passed. Its channels may no longer be licensed.</p>"
   } else {
     ""
   }
 
   """
-    {carried_notice(plan)}
+    {carried_notice(saved)}
     {notice}
-    <p class="download"><a href="/plans/{plan.day}/sheet.csv">Download the CSV sheet</a></p>
+    <p class="download"><a href="/plans/{saved.plan.day}/sheet.csv">Download the CSV sheet</a></p>
     <table>
       <thead><tr>
         <th scope="col">Hour (UTC)</th>
@@ -133,33 +135,33 @@ fn plan_section(plan: Plan, now: Moment) -> Html {
       </tr></thead>
       <tbody>{rows}</tbody>
     </table>
-    <p>Built {plan.built_text()} UTC. The target is 85 percent of the maximum usable frequency.</p>
+    <p>Built {saved.built_text()} UTC. The target is 85 percent of the maximum usable frequency.</p>
     """
 }
 
-fn carried_notice(plan: Plan) -> Html {
-  source = plan.carried_from else return ""
+fn carried_notice(saved: SavedPlan) -> Html {
+  source = saved.plan.carried_from else return ""
   "<p class='notice'>No forecast for this day. Carried over from {source}.</p>"
 }
 
-fn now_notice(plan: Plan, current: PlannedHour) -> Html {
+fn now_notice(saved: SavedPlan, current: PlannedHour) -> Html {
   label = if current.alternate_khz is none { "" } else { "Alternate: " }
   """
     <p class="notice">
       Now, in the {current.start_text()} UTC hour: <strong>{channel_text(current)}</strong>.
-      {label}<strong>{alternate_text(plan, current)}</strong>.
+      {label}<strong>{alternate_text(saved, current)}</strong>.
     </p>
     """
 }
 
-fn hour_row(plan: Plan, planned: PlannedHour, is_now: Bool) -> Html {
+fn hour_row(saved: SavedPlan, planned: PlannedHour, is_now: Bool) -> Html {
   window = planned.prediction.window()
   class = if is_now { "now" } else { "" }
   """
     <tr class="{class}">
       <th scope="row">{planned.start_text()}</th>
       <td><strong>{channel_text(planned)}</strong></td>
-      <td>{alternate_text(plan, planned)}</td>
+      <td>{alternate_text(saved, planned)}</td>
       <td>{window.luf_khz}</td>
       <td>{window.target_khz()}</td>
       <td>{window.muf_khz}</td>
@@ -191,6 +193,6 @@ fn channel_text(planned: PlannedHour) -> Text {
   if planned.channel_khz is some(khz) { "{khz} kHz" } else { day_plan.no_channel_text }
 }
 
-fn alternate_text(plan: Plan, planned: PlannedHour) -> Text {
-  if planned.alternate_khz is some(khz) { "{khz} kHz" } else { plan.no_alternate_text() }
+fn alternate_text(saved: SavedPlan, planned: PlannedHour) -> Text {
+  if planned.alternate_khz is some(khz) { "{khz} kHz" } else { saved.no_alternate_text() }
 }

@@ -16,7 +16,7 @@ pub fn add_routes(edit router: http.Router<Text>) {
 // Each row has the day and the time of the build, so that a printed sheet can be told from a newer
 // one.
 fn download(_: Anyone, edit tx: Tx, day: Day) -> http.Response {
-  plan =
+  saved =
     plans.find(edit tx, day) else fail error.not_found("no forecast has been uploaded for this day")
 
   var sheet = csv.Writer.for_people(',')
@@ -24,18 +24,18 @@ fn download(_: Anyone, edit tx: Tx, day: Day) -> http.Response {
     "Day", "Hour (UTC)", "Channel (kHz)", "Alternate (kHz)", "LUF (kHz)", "Target (kHz)",
     "MUF (kHz)", "Built (UTC)", "Carried over from",
   ])
-  for planned in plan.hours {
+  for planned in saved.plan.hours {
     window = planned.prediction.window()
     sheet.write_row([
       "{day}",
       planned.start_text(),
       if planned.channel_khz is some(khz) { "{khz}" } else { day_plan.no_channel_text },
-      if planned.alternate_khz is some(khz) { "{khz}" } else { plan.no_alternate_text() },
+      if planned.alternate_khz is some(khz) { "{khz}" } else { saved.no_alternate_text() },
       "{window.luf_khz}",
       "{window.target_khz()}",
       "{window.muf_khz}",
-      plan.built_text(),
-      if plan.carried_from is some(source) { "{source}" } else { "" },
+      saved.built_text(),
+      if saved.plan.carried_from is some(source) { "{source}" } else { "" },
     ])
   }
 

@@ -7,6 +7,7 @@ import server/test_db
 import ../choice
 import ../closure { Closure }
 import ../day_plan
+import ../plan { Plan }
 import ../plans
 import ../main { with_server }
 import ./helpers {
@@ -205,14 +206,14 @@ fn stray_writes() -> List<sql.Statement> {
 
 // Returns the channels, the closures and the plans that the writes would commit, or none if they're
 // refused.
-fn outcome_of(writes: [sql.Statement]) -> (List<choice.Channel>, List<Closure>, List<plans.Plan>)? {
+fn outcome_of(writes: [sql.Statement]) -> (List<choice.Channel>, List<Closure>, List<Plan>)? {
   db.transaction(tx => {
     for write in writes { tx.execute(write) }
     tx.execute("set constraints all immediate")
     licensed = tx.all<choice.Channel>("select khz from channel")
     closures = tx.all<Closure>("select * from closure")
     saved = tx.all<time.Date>("select day from plan")
-      .map(day => plans.find(edit tx, day) else panic("a plan has no hours"))
+      .map(day => (plans.find(edit tx, day) else panic("a plan has no hours")).plan)
     tx.rollback()
     some((licensed, closures, saved))
   }) catch error.Error {
