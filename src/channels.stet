@@ -27,7 +27,7 @@ fn list_channels(edit tx: Tx) -> ChannelList {
 fn replace_channels(coordinator: Coordinator, edit tx: Tx, new: ChannelList) -> ChannelList {
   // The plans are rebuilt once the channels have been written, and a failure isn't hidden.
   claim if succeeds {
-    after saved_channels.replace returned _ { plans.rebuild_from_today returned _ }
+    after saved_channels.replace returned _ { plans.rebuild(_, :from_today) returned _ }
   }
 
   claim if succeeds { saved_channels.replace(new: new.channels_khz) returned _ }
@@ -35,6 +35,6 @@ fn replace_channels(coordinator: Coordinator, edit tx: Tx, new: ChannelList) -> 
 
   plans.catch_up(edit tx)
   saved_channels.replace(coordinator, edit tx, new.channels_khz)
-  plans.rebuild_from_today(edit tx)
+  _ = plans.rebuild(edit tx, :from_today)
   list_channels(edit tx)
 }

@@ -40,7 +40,7 @@ fn close(coordinator: Coordinator, edit tx: Tx, new: Closure) -> http.Response {
   // The plans are rebuilt once the closure has been saved, and a failure isn't hidden.
   claim if succeeds {
     after saved_closures.insert(_, _, saved) returned _ {
-      plans.rebuild_affected(_, saved) returned _
+      plans.rebuild(_, :affected_by(saved)) returned _
     }
   }
 
@@ -72,7 +72,7 @@ fn close(coordinator: Coordinator, edit tx: Tx, new: Closure) -> http.Response {
 
   check_allowed(edit tx, new, today, current.size)
   id = saved_closures.insert(coordinator, edit tx, new)
-  closed_reply(201, id, new, plans.rebuild_affected(edit tx, new))
+  closed_reply(201, id, new, plans.rebuild(edit tx, :affected_by(new)))
 }
 
 fn closed_reply(
@@ -102,7 +102,9 @@ fn check_allowed(edit tx: Tx, new: Closure, today: Date, current_count: Int) {
 fn lift(coordinator: Coordinator, edit tx: Tx, id: Int) {
   // The plans are rebuilt once the closure is gone, and a failure isn't hidden.
   claim if succeeds {
-    after saved_closures.delete returned lifted { plans.rebuild_affected(_, lifted) returned _ }
+    after saved_closures.delete returned lifted {
+      plans.rebuild(_, :affected_by(lifted)) returned _
+    }
   }
 
   claim if succeeds { saved_closures.delete(id: id) returned _ }
@@ -110,5 +112,5 @@ fn lift(coordinator: Coordinator, edit tx: Tx, id: Int) {
 
   plans.catch_up(edit tx)
   lifted = saved_closures.delete(coordinator, edit tx, id)
-  _ = plans.rebuild_affected(edit tx, lifted)
+  _ = plans.rebuild(edit tx, :affected_by(lifted))
 }

@@ -40,13 +40,7 @@ claim never uses plans.write_in_step except [plans.catch_up]
 
 claim never uses plans.save except [plans.build]
 
-claim never uses plans.build except [
-  plans.catch_up,
-  plans.save_forecast,
-  plans.rebuild_from_today,
-  plans.rebuild_affected,
-  plans.rebuild,
-]
+claim never uses plans.build except [plans.catch_up, plans.save_forecast, plans.rebuild]
 
 fn add_routes(edit router: http.Router<Text>, rebuild_hour: Hour) {
   // Every write is safe to repeat without a key.

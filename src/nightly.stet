@@ -20,7 +20,7 @@ fn rebuild_next_day(edit tx: Tx) {
   saved = plans.find(edit tx, day)
     else return tx.log_after_commit("warning: there is no plan for {day}, since it has no forecast")
 
-  plans.rebuild(edit tx, day)
+  _ = plans.rebuild(edit tx, :one_day(day))
   tx.log_after_commit("rebuilt the plan for {day}")
   if saved.plan.carried_from is some(source) {
     tx.log_after_commit("warning: {day} has no forecast, so its plan is carried over from {source}")

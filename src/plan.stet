@@ -57,6 +57,8 @@ pub fn hours_lost(from: [Plan], to: [Plan]) -> List<DayHour> {
 }
 
 fn hours_of(plans: [Plan], with_channel: Bool) -> List<DayHour> {
+  claim every time: DayHour { result.has(time) == has_hour(plans, time, with_channel) }
+
   plans.flat_map(
     plan => plan.hours
       .filter(planned => (planned.channel_khz is not none) == with_channel)

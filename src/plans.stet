@@ -12,7 +12,6 @@ import server/db { Tx }
 import server/row as server_row
 import ./access { Station }
 import ./carry
-import ./choice { Channel }
 import ./closure { Closure }
 import ./database
 import ./day_plan { Forecast, NewForecast, PlannedHour, Prediction }
@@ -111,13 +110,12 @@ pub fn is_behind() -> Bool {
 // Call this before any change. It rebuilds the plans that missed a change while they were past, and
 // no longer are. It also records that the days before today may miss this one.
 pub fn catch_up(edit tx: Tx) {
-  claim before build(_, used, days) {
-    (last saved_channels.licensed returned listed and used == listed)
-      and (last in_step returned known
-        and (last outdated(_, first, final) returned found
-          and first == known.today
-          and final == known.since
-          and days == found))
+  claim before build(_, days) {
+    last in_step returned known
+      and (last outdated(_, first, final) returned found
+        and first == known.today
+        and final == known.since
+        and days == found)
   }
 
   claim if succeeds {
@@ -127,8 +125,7 @@ pub fn catch_up(edit tx: Tx) {
   InStep { today, since } = in_step(edit tx)
   if today < since {
     days = outdated(edit tx, today, since)
-    licensed = saved_channels.licensed(edit tx)
-    _ = build(edit tx, licensed, days)
+    _ = build(edit tx, days)
   }
 
   if today != since { write_in_step(edit tx, today) }
@@ -166,25 +163,23 @@ fn forecasts_due(saved: [SavedPlan], first: Date) -> List<DayForecast> {
 pub fn save_forecast(_: Station, edit tx: Tx, day: Date, forecast: NewForecast) {
   // The day, unless it's past and already has this forecast, and those that it's carried over to
   // are planned from this forecast. Just those later days are marked as carried over from it.
-  claim before build(_, used, days) {
-    (last saved_channels.licensed returned listed and used == listed)
-      and (last is_past_repeat(_, checked, sent) returned is_repeat
-        and checked == day
-        and sent == forecast
-        and (last days_carried_to(_, asked) returned later
-          and asked == day
-          and days
-            == (if is_repeat { [] } else { [DayForecast { day, carried_from: none, forecast }] })
-              + later.map(other => DayForecast { day: other, carried_from: day, forecast })))
+  claim before build(_, days) {
+    last is_past_repeat(_, checked, sent) returned is_repeat
+      and checked == day
+      and sent == forecast
+      and (last days_carried_to(_, asked) returned later
+        and asked == day
+        and days
+          == (if is_repeat { [] } else { [DayForecast { day, carried_from: none, forecast }] })
+            + later.map(other => DayForecast { day: other, carried_from: day, forecast }))
   }
 
   claim if succeeds { build returned _ }
 
-  licensed = saved_channels.licensed(edit tx)
   own = DayForecast { day, carried_from: none, forecast }
   carried = carried_over(day, forecast, days_carried_to(edit tx, day))
   days = if is_past_repeat(edit tx, day, forecast) { carried } else { [own] + carried }
-  _ = build(edit tx, licensed, days)
+  _ = build(edit tx, days)
 }
 
 // The day has passed, and this is already its own forecast. Planning it again would rewrite its
@@ -215,62 +210,66 @@ fn forecast_days_after(edit tx: Tx, day: Date) -> List<Date> {
     """)
 }
 
-// Call this when the channels change. A past day keeps the plan that it had.
-pub fn rebuild_from_today(edit tx: Tx) {
-  // It builds the days that it finds, and no others, from what's saved.
-  claim before build(_, used, days) {
-    (last saved_channels.licensed returned listed and used == listed)
-      and (last saved_from_today returned found
-        and days == found.map(saved => saved.plan.day_forecast()))
+// The saved plans that a change reaches. `affected_by` is those from today on in which the closure
+// has an hour, and includes any that isn't shown yet.
+pub type Scope = from_today | affected_by(Closure) | one_day(Date)
+
+// Plans those days again from their saved forecasts. Every other plan keeps the time of its build.
+// Returns the hours that had a channel and now have none.
+pub fn rebuild(edit tx: Tx, scope: Scope) -> List<DayHour> {
+  // It builds the days that it finds and no others, each from the predictions that it had. One that
+  // was carried over still is, and from the same day, and one that had its own forecast still does.
+  claim before build(_, days) {
+    last plans_in_scope(_, asked) returned found
+      and asked == scope
+      and days.size == found.size
+      and every at, plan in found {
+        days[at].day == plan.day
+          and days[at].carried_from == plan.carried_from
+          and days[at].forecast == plan.hours.map(planned => planned.prediction)
+      }
   }
 
-  claim if succeeds { build returned _ }
-
-  licensed = saved_channels.licensed(edit tx)
-  days = saved_from_today(edit tx).map(saved => saved.plan.day_forecast())
-  _ = build(edit tx, licensed, days)
-}
-
-// Call this when a closure is added or lifted. Every other plan keeps the time of its build.
-// Returns the hours that had a channel and now have none, even in a plan that isn't shown yet.
-pub fn rebuild_affected(edit tx: Tx, closure: Closure) -> List<DayHour> {
-  // Of the days that it finds, it builds just those in which the closure has an hour.
-  claim before build(_, used, days) {
-    (last saved_channels.licensed returned listed and used == listed)
-      and (last affected_by(_, asked) returned found
-        and asked == closure
-        and days == found.map(plan => plan.day_forecast()))
-  }
-
-  // No hour that loses its channel in those builds goes unreported.
+  // It only succeeds if they're built, and no hour that loses its channel goes unreported.
   claim if succeeds {
-    last affected_by returned found
-      and (last build returned rebuilt and result == hours_lost(found, rebuilt))
+    last plans_in_scope returned found
+      and (last build returned built and result == hours_lost(found, built))
   }
 
-  claim if succeeds { build returned _ }
-
-  licensed = saved_channels.licensed(edit tx)
-  earlier = affected_by(edit tx, closure)
-  rebuilt = build(edit tx, licensed, earlier.map(plan => plan.day_forecast()))
+  earlier = plans_in_scope(edit tx, scope)
+  rebuilt = build(edit tx, earlier.map(plan => plan.day_forecast()))
   hours_lost(from: earlier, to: rebuilt)
 }
 
-fn affected_by(edit tx: Tx, closure: Closure) -> List<Plan> {
+fn plans_in_scope(edit tx: Tx, scope: Scope) -> List<Plan> {
   claim if succeeds {
-    last saved_from_today returned found
-      and result == found.filter(saved => closure.affects(saved.plan.day)).map(saved => saved.plan)
+    match scope {
+      :from_today =>
+        last saved_from_today returned found and result == found.map(saved => saved.plan)
+      :affected_by(closure) => last saved_from_today returned found
+        and result
+          == found.filter(saved => closure.affects(saved.plan.day)).map(saved => saved.plan)
+      :one_day(day) => last saved_between(_, first, final) returned found
+        and first == day
+        and final == day
+        and result == found.map(saved => saved.plan)
+    }
   }
 
-  saved_from_today(edit tx)
-    .filter(saved => closure.affects(saved.plan.day))
-    .map(saved => saved.plan)
+  wanted = match scope {
+    :from_today => saved_from_today(edit tx)
+    :affected_by(closure) =>
+      saved_from_today(edit tx).filter(saved => closure.affects(saved.plan.day))
+    :one_day(day) => saved_between(edit tx, day, day)
+  }
+
+  wanted.map(saved => saved.plan)
 }
 
 // Returns the hours from today on that have no channel, and would have one without this closure,
 // which is saved. If it has a twin, there are none.
 pub fn hours_lost_to(edit tx: Tx, closure: Closure) -> List<DayHour> {
-  with_it = affected_by(edit tx, closure)
+  with_it = plans_in_scope(edit tx, :affected_by(closure))
   if with_it.is_empty() { return [] }
 
   licensed = saved_channels.licensed(edit tx)
@@ -280,36 +279,21 @@ pub fn hours_lost_to(edit tx: Tx, closure: Closure) -> List<DayHour> {
   hours_lost(from: without_it, to: with_it)
 }
 
-// Plans a day again from its saved forecast.
-pub fn rebuild(edit tx: Tx, day: Date) {
-  claim before build(_, used, days) {
-    (last saved_channels.licensed returned listed and used == listed)
-      and (last saved_between(_, first, final) returned found
-        and first == day
-        and final == day
-        and days == found.map(saved => saved.plan.day_forecast()))
-  }
-
-  claim if succeeds { build returned _ }
-
-  licensed = saved_channels.licensed(edit tx)
-  days = saved_between(edit tx, day, day).map(saved => saved.plan.day_forecast())
-  _ = build(edit tx, licensed, days)
-}
-
 data HourRow is Row { day: Date, planned: PlannedHour }
 
 // Returns the plans that it saved.
-fn build(edit tx: Tx, licensed: [Channel], days: [DayForecast]) -> List<Plan> {
-  // What it saves is each day's plan, under the closures that are saved.
+fn build(edit tx: Tx, days: [DayForecast]) -> List<Plan> {
+  // What it saves is each day's plan, under the channels and the closures that are saved.
   claim before save(_, built) {
-    last saved_closures.near(_, asked) returned closures
-      and asked == days.map(given => given.day)
-      and built == days.map(given => given.plan(licensed, closures))
+    last saved_channels.licensed returned licensed
+      and (last saved_closures.near(_, asked) returned closures
+        and asked == days.map(given => given.day)
+        and built == days.map(given => given.plan(licensed, closures)))
   }
 
   claim if succeeds { save(_, result) returned _ }
 
+  licensed = saved_channels.licensed(edit tx)
   closures = saved_closures.near(edit tx, days.map(given => given.day))
   built = days.map(given => given.plan(licensed, closures))
   save(edit tx, built)
