@@ -312,25 +312,34 @@ fn save(edit tx: Tx, plans: [Plan]) {
     Tx.insert_all<access.PlanHours, sql.Everyone, HourRow> returned _
   }
 
-  // A sheet shows whole seconds, so each build of a day needs a later second than the last that
-  // could be seen. A carried plan isn't seen until the day before its own. That may have come by a
-  // clock that was since set back, and then the last change or build seems to be in the future.
+  save_headings(edit tx, plans)
+  tx.execute("delete from {access.plan_hours()} where day = any({plans.map(plan => plan.day)})")
+  _ = tx.insert_all(access.plan_hours(), plans.flat_map(plan => rows_of(plan)))
+}
+
+// Saves all but the hours. A sheet shows whole seconds, so the time of a build is now, or the
+// second after that of the plan it replaces if that's later. That only matters if someone may have
+// seen the old plan, and otherwise `seen.built_at` is null, which `greatest` ignores. It may have
+// been seen if:
+// - it had its own forecast, since only a carried plan is ever hidden,
+// - its day had become tomorrow by the date of the latest change, which is `since`, or
+// - its time is in the future, as it is if it was built by a clock that has since been set back.
+fn save_headings(edit tx: Tx, plans: [Plan]) {
   days = plans.map(plan => plan.day)
   carried_from = plans.map(plan => plan.carried_from)
   tx.execute("""
-    insert into {access.plans()} (day, built_at, carried_from)
-    select day,
-      case when plan.carried_from is not null and built_at <= now()
-          and day > (select since + 1 from {access.in_step()}) then now()
-        else greatest(now(), date_trunc('second', built_at) + {1s}) end,
-      given.carried_from
+    insert into {access.plans()} (day, carried_from, built_at)
+    select day, carried_from, greatest(now(), date_trunc('second', seen.built_at) + {1s})
     from unnest({days}::date[], {carried_from}::date[]) given (day, carried_from)
-      left join {access.plans()} using (day)
+      left join (
+        select day, built_at from {access.plans()}
+        where carried_from is null
+          or day <= (select since + 1 from {access.in_step()})
+          or built_at > now()
+      ) seen using (day)
     on conflict (day) do update
-      set built_at = excluded.built_at, carried_from = excluded.carried_from, has_alternates = true
+      set carried_from = excluded.carried_from, built_at = excluded.built_at, has_alternates = true
     """)
-  tx.execute("delete from {access.plan_hours()} where day = any({days})")
-  _ = tx.insert_all(access.plan_hours(), plans.flat_map(plan => rows_of(plan)))
 }
 
 fn rows_of(plan: Plan) -> List<HourRow> {
