@@ -75,12 +75,6 @@ fn seems_in_megahertz(predictions: [Prediction]) -> Bool {
 pub data PlannedHour { prediction: Prediction, channel_khz: Channel?, alternate_khz: Channel? }
 pub PlannedHour is Row
 
-pub const no_channel_text: Str = "No eligible channel"
-
-pub fn start_text(hour: Hour) -> Text { "{hour.zero_pad(2)}:00" }
-
-pub fn PlannedHour.start_text(self) -> Text { start_text(@prediction.hour) }
-
 pub fn plan_hours(
   licensed: [Channel],
   closures: [Closure],

@@ -11,6 +11,7 @@ import ./database { Day }
 import ./day_plan { PlannedHour }
 import ./plans { SavedPlan }
 import ./saved_closures
+import ./wording { alternate_text, built_text, channel_text, frequency_text, start_text }
 
 pub fn add_routes(edit router: http.Router<Text>) {
   router.query("GET /", show_today)
@@ -135,7 +136,7 @@ fn plan_section(saved: SavedPlan, now: Moment) -> Html {
       </tr></thead>
       <tbody>{rows}</tbody>
     </table>
-    <p>Built {saved.built_text()} UTC. The target is 85 percent of the maximum usable frequency.</p>
+    <p>Built {built_text(saved)} UTC. The target is 85 percent of the maximum usable frequency.</p>
     """
 }
 
@@ -148,8 +149,8 @@ fn now_notice(saved: SavedPlan, current: PlannedHour) -> Html {
   label = if current.alternate_khz is none { "" } else { "Alternate: " }
   """
     <p class="notice">
-      Now, in the {current.start_text()} UTC hour: <strong>{channel_text(current)}</strong>.
-      {label}<strong>{alternate_text(saved, current)}</strong>.
+      Now, in the {start_text(current.prediction.hour)} UTC hour: <strong>{channel_text(:page, current)}</strong>.
+      {label}<strong>{alternate_text(:page, saved, current)}</strong>.
     </p>
     """
 }
@@ -159,9 +160,9 @@ fn hour_row(saved: SavedPlan, planned: PlannedHour, is_now: Bool) -> Html {
   class = if is_now { "now" } else { "" }
   """
     <tr class="{class}">
-      <th scope="row">{planned.start_text()}</th>
-      <td><strong>{channel_text(planned)}</strong></td>
-      <td>{alternate_text(saved, planned)}</td>
+      <th scope="row">{start_text(planned.prediction.hour)}</th>
+      <td><strong>{channel_text(:page, planned)}</strong></td>
+      <td>{alternate_text(:page, saved, planned)}</td>
       <td>{window.luf_khz}</td>
       <td>{window.target_khz()}</td>
       <td>{window.muf_khz}</td>
@@ -180,19 +181,11 @@ fn closure_item(day: Date, closure: Closure) -> Html {
   starts = List
     .filled_by(24, hour => hour)
     .filter(hour => closure.covers(day, hour))
-    .map(hour => day_plan.start_text(hour))
+    .map(hour => start_text(hour))
   """
     <li>
-      <strong>{closure.channel_khz} kHz</strong> is closed in these hours (UTC): {starts.join(", ")}.
+      <strong>{frequency_text(:page, closure.channel_khz)}</strong> is closed in these hours (UTC): {starts.join(", ")}.
       <div class="reason">{closure.reason}</div>
     </li>
     """
-}
-
-fn channel_text(planned: PlannedHour) -> Text {
-  if planned.channel_khz is some(khz) { "{khz} kHz" } else { day_plan.no_channel_text }
-}
-
-fn alternate_text(saved: SavedPlan, planned: PlannedHour) -> Text {
-  if planned.alternate_khz is some(khz) { "{khz} kHz" } else { saved.no_alternate_text() }
 }

@@ -7,7 +7,6 @@
 import error
 import sql { Row }
 import time { Date, Hour }
-import zone
 import server/db { Tx }
 import server/row as server_row
 import ./access { Station }
@@ -22,12 +21,6 @@ import ./saved_closures
 // The hours are in order. A day that had passed before alternates were introduced has none
 // recorded.
 pub data SavedPlan { plan: Plan, built_at: Moment, has_alternates: Bool }
-
-pub fn SavedPlan.built_text(self) -> Text { zone.format("%Y-%m-%d %H:%M:%S", @built_at) }
-
-pub fn SavedPlan.no_alternate_text(self) -> Str {
-  if @has_alternates { "No alternate" } else { "Not recorded" }
-}
 
 // Returns none if the day has no forecast, unless it's carried over and is no later than tomorrow.
 pub fn find(edit tx: Tx, day: Date) -> SavedPlan? {

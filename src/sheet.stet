@@ -8,6 +8,7 @@ import server/verbs { Verbs }
 import ./database { Day }
 import ./day_plan
 import ./plans
+import ./wording { alternate_text, built_text, channel_text, start_text }
 
 pub fn add_routes(edit router: http.Router<Text>) {
   router.query("GET /plans/:day/sheet.csv", download)
@@ -28,13 +29,13 @@ fn download(_: Anyone, edit tx: Tx, day: Day) -> http.Response {
     window = planned.prediction.window()
     sheet.write_row([
       "{day}",
-      planned.start_text(),
-      if planned.channel_khz is some(khz) { "{khz}" } else { day_plan.no_channel_text },
-      if planned.alternate_khz is some(khz) { "{khz}" } else { saved.no_alternate_text() },
+      start_text(planned.prediction.hour),
+      channel_text(:sheet, planned),
+      alternate_text(:sheet, saved, planned),
       "{window.luf_khz}",
       "{window.target_khz()}",
       "{window.muf_khz}",
-      saved.built_text(),
+      built_text(saved),
       if saved.plan.carried_from is some(source) { "{source}" } else { "" },
     ])
   }
