@@ -76,17 +76,17 @@ pub fn closures_to_change(_: Coordinator) -> sql.Writable<Closures, sql.Everyone
   Closures.rows()
 }
 
-// package.stet lets only plans.stet reach these three, since it keeps them in step with the
-// channels.
+// package.stet lets only plans.stet reach these three, since it keeps them up to date.
 pub type Plans {}
 Plans is tables.Shared { name = "plan" }
 
 pub type PlanHours {}
 PlanHours is tables.Shared { name = "plan_hour" }
 
-pub type InStep {}
-InStep is tables.Shared { name = "in_step" }
+// Its one row has the first day whose plan is known to be up to date, in the column `since`.
+pub type Freshness {}
+Freshness is tables.Shared { name = "in_step" }
 
 pub fn plans() -> sql.Writable<Plans, sql.Everyone> { Plans.rows() }
 pub fn plan_hours() -> sql.Writable<PlanHours, sql.Everyone> { PlanHours.rows() }
-pub fn in_step() -> sql.Writable<InStep, sql.Everyone> { InStep.rows() }
+pub fn freshness() -> sql.Writable<Freshness, sql.Everyone> { Freshness.rows() }

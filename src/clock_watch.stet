@@ -10,7 +10,7 @@ pub fn run() {
   loop {
     // A failed job is restarted after as much as a minute, which is too long to leave a plan
     // unread.
-    tasks.limit_waits(30s, catch_up_if_behind) catch e {
+    tasks.limit_waits(30s, catch_up_if_set_back) catch e {
       Log.line("warning: couldn't check the plans against the clock: {e}")
     }
 
@@ -18,6 +18,6 @@ pub fn run() {
   }
 }
 
-fn catch_up_if_behind() {
-  if plans.is_behind() { db.transaction(tx => plans.catch_up(edit tx)) }
+fn catch_up_if_set_back() {
+  if plans.was_clock_set_back() { db.transaction(tx => plans.catch_up(edit tx)) }
 }

@@ -8,7 +8,7 @@ import server/http { Anyone }
 import server/verbs { Verbs }
 import ./access { Coordinator }
 import ./closure { Closure }
-import ./database
+import ./db_clock
 import ./plan { DayHour }
 import ./plans
 import ./saved_channels
@@ -30,7 +30,7 @@ data ClosureList is Json { closures: List<SavedClosure> }
 data Closed is Json { saved: Flat<SavedClosure>, hours_lost: List<DayHour> }
 
 fn list_closures(_: Anyone, edit tx: Tx) -> ClosureList {
-  today = database.today(edit tx)
+  today = db_clock.today(edit tx)
   ClosureList { closures: saved_closures.current(edit tx, today) }
 }
 
@@ -53,7 +53,7 @@ fn close(coordinator: Coordinator, edit tx: Tx, new: Closure) -> http.Response {
   claim before saved_closures.insert { plans.catch_up returned _ }
   claim before saved_closures.insert(_, _, saved) {
     (last saved_channels.licensed returned licensed and licensed.has(saved.channel_khz))
-      and (last database.today returned day and saved.is_current(day))
+      and (last db_clock.today returned day and saved.is_current(day))
       and (last saved_closures.current returned current and current.size < 200)
   }
 
@@ -64,7 +64,7 @@ fn close(coordinator: Coordinator, edit tx: Tx, new: Closure) -> http.Response {
   }
 
   plans.catch_up(edit tx)
-  today = database.today(edit tx)
+  today = db_clock.today(edit tx)
   current = saved_closures.current(edit tx, today)
   if current.first_where(saved => saved.closure.value == new) is some(same) {
     return closed_reply(200, same.id, new, plans.hours_lost_to(edit tx, new))

@@ -3,7 +3,6 @@ import sql
 import time { Date }
 import server/db { Tx }
 import server/jobs_sql
-import server/row
 
 const plan_rules: Sql = embed "plan_rules.sql"
 const stale_hour: Sql = embed "stale_hour.sql"
@@ -83,8 +82,3 @@ pub Migrations is db.Schema {
 
 // A date that the database can hold. Its calendar has no year 0.
 pub type Day = Date where it.year >= 1
-
-// Every copy of the server goes by the database's clock, so that they agree on when a day begins.
-pub fn now(edit tx: Tx) -> Moment { row.required(tx.one<Moment>("select now()")) }
-
-pub fn today(edit tx: Tx) -> Date { time.date(now(edit tx)) }

@@ -8,6 +8,7 @@ import server/verbs { Verbs }
 import ./access { Station }
 import ./database { Day }
 import ./day_plan { NewForecast }
+import ./db_clock
 import ./plans
 
 pub fn add_routes(edit router: http.Router<Text>) {
@@ -23,7 +24,7 @@ data Upload is Json { hours: NewForecast }
 fn upload(station: Station, edit tx: Tx, day: Day, new: Upload) {
   claim before plans.save_forecast { plans.catch_up returned _ }
 
-  if time.days_between(database.today(edit tx), day) > max_days_ahead {
+  if time.days_between(db_clock.today(edit tx), day) > max_days_ahead {
     fail error.bad_request("that day is more than {max_days_ahead} days ahead")
   }
 

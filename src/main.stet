@@ -27,7 +27,7 @@ claim never uses Db.write except [
   saved_closures.insert,
   saved_closures.delete,
   plans.save,
-  plans.write_in_step,
+  plans.mark_up_to_date,
 ]
 
 claim never uses access.channels_to_change except [saved_channels.replace]
@@ -36,7 +36,7 @@ claim never uses access.closures_to_change except [saved_closures.insert, saved_
 claim never uses saved_closures.insert except [closures.close]
 claim never uses saved_closures.delete except [closures.lift]
 
-claim never uses plans.write_in_step except [plans.catch_up]
+claim never uses plans.mark_up_to_date except [plans.catch_up]
 
 claim never uses plans.save except [plans.build]
 

@@ -4,7 +4,7 @@ import time { Hour }
 import zone
 import server/db { Tx }
 import server/jobs_sql
-import ./database
+import ./db_clock
 import ./plans
 
 // The hour is in UTC, so which one is night depends on the net's region.
@@ -16,7 +16,7 @@ pub fn run(hour: Hour) {
 
 fn rebuild_next_day(edit tx: Tx) {
   plans.catch_up(edit tx)
-  day = database.today(edit tx).plus_days(1) else panic("the calendar has ended")
+  day = db_clock.today(edit tx).plus_days(1) else panic("the calendar has ended")
   saved = plans.find(edit tx, day)
     else return tx.log_after_commit("warning: there is no plan for {day}, since it has no forecast")
 

@@ -9,6 +9,7 @@ import server/verbs { Verbs }
 import ./closure { Closure }
 import ./database { Day }
 import ./day_plan { PlannedHour }
+import ./db_clock { Now }
 import ./plans { SavedPlan }
 import ./saved_closures
 import ./wording { alternate_text, built_text, channel_text, frequency_text, start_text }
@@ -19,7 +20,7 @@ pub fn add_routes(edit router: http.Router<Text>) {
 }
 
 fn show_today(_: Anyone, edit tx: Tx) -> http.Response {
-  today = database.today(edit tx)
+  today = db_clock.today(edit tx)
   respond(edit tx, today)
 }
 
@@ -28,10 +29,10 @@ fn show_day(_: Anyone, edit tx: Tx, day: Day) -> http.Response { respond(edit tx
 fn respond(edit tx: Tx, day: Date) -> http.Response {
   match plans.find(edit tx, day) {
     some(saved) => {
-      now = database.now(edit tx)
+      now = db_clock.now(edit tx)
 
       // A past plan may have been built under other closures than those that are saved now.
-      closures: List<Closure> = if day < time.date(now) {
+      closures: List<Closure> = if day < now.today {
         []
       } else {
         saved_closures.near(edit tx, [day])
@@ -105,9 +106,8 @@ fn day_link(target: Date?, label: Str) -> Html {
   "<a href='/plans/{day}'>{label}</a>"
 }
 
-fn plan_section(saved: SavedPlan, now: Moment) -> Html {
-  today = time.date(now)
-  current_hour: Int? = if saved.plan.day == today { time.time_of_day(now).hour } else { none }
+fn plan_section(saved: SavedPlan, now: Now) -> Html {
+  current_hour: Int? = if saved.plan.day == now.today { now.hour } else { none }
   rows = saved.plan.hours.map(
     planned => hour_row(saved, planned, planned.prediction.hour == current_hour)
   )
@@ -115,7 +115,7 @@ fn plan_section(saved: SavedPlan, now: Moment) -> Html {
   notice: Html = if saved.plan.hours.first_where(planned => planned.prediction.hour == current_hour)
       is some(current) {
     now_notice(saved, current)
-  } else if saved.plan.day < today {
+  } else if saved.plan.day < now.today {
     "<p class='notice'>This day has passed. Its channels may no longer be licensed.</p>"
   } else {
     ""

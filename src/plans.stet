@@ -12,8 +12,8 @@ import server/row as server_row
 import ./access { Station }
 import ./carry
 import ./closure { Closure }
-import ./database
 import ./day_plan { Forecast, NewForecast, PlannedHour, Prediction }
+import ./db_clock
 import ./plan { DayForecast, DayHour, Plan, carried_over, hours_lost }
 import ./saved_channels
 import ./saved_closures
@@ -26,8 +26,8 @@ pub data SavedPlan { plan: Plan, built_at: Moment, has_alternates: Bool }
 pub fn find(edit tx: Tx, day: Date) -> SavedPlan? {
   // A day that has missed a change, and is no longer past, is only shown if it's still right.
   claim if succeeds {
-    last in_step returned known
-      and (if known.today <= day < known.since {
+    last freshness returned known
+      and (if known.today <= day < known.up_to_date_from {
         last outdated(_, first, final) returned found
           and first == day
           and final == day
@@ -35,8 +35,8 @@ pub fn find(edit tx: Tx, day: Date) -> SavedPlan? {
       })
   }
 
-  InStep { today, since } = in_step(edit tx)
-  if today <= day < since and not outdated(edit tx, day, day).is_empty() {
+  Freshness { today, up_to_date_from } = freshness(edit tx)
+  if today <= day < up_to_date_from and not outdated(edit tx, day, day).is_empty() {
     fail error.unavailable("the clock was set back, and this plan hasn't caught up yet")
   }
 
@@ -57,7 +57,9 @@ fn saved_between(edit tx: Tx, first: Date, last: Date) -> List<SavedPlan> {
   saved_where(edit tx, "day between {first} and {last}")
 }
 
-fn saved_from_today(edit tx: Tx) -> List<SavedPlan> { saved_where(edit tx, "day >= {utc_today}") }
+fn saved_from_today(edit tx: Tx) -> List<SavedPlan> {
+  saved_where(edit tx, "day >= {db_clock.today_sql}")
+}
 
 // Both tables get the condition, since Postgres doesn't pass a range of days across a join.
 fn saved_where(edit tx: Tx, is_wanted: sql.Fragment<SavedPlan>) -> List<SavedPlan> {
@@ -87,45 +89,50 @@ fn plans_in(rows: [PlanRow]) -> List<SavedPlan> {
   })
 }
 
-// The plans from `since` on have had every change. It's later than today if the clock was set back.
-data InStep is Row { today: Date, since: Date }
+// A change leaves past days alone, so only the plans from `up_to_date_from` on are known to have
+// had every change. It's the date of the latest change, and so is later than today if the clock has
+// been set back since. The days in between are no longer past, and may be out of date.
+data Freshness is Row { today: Date, up_to_date_from: Date }
 
-const utc_today: Sql = "(now() at time zone 'UTC')::date"
-
-fn in_step(edit tx: Tx) -> InStep {
-  server_row.required(tx.one<InStep>("select {utc_today} as today, since from {access.in_step()}"))
+fn freshness(edit tx: Tx) -> Freshness {
+  server_row.required(
+    tx.one<Freshness>(
+      "select {db_clock.today_sql} as today, since as up_to_date_from from {access.freshness()}"
+    )
+  )
 }
 
-pub fn is_behind() -> Bool {
-  server_row.required(db.one<Bool>("select {utc_today} < since from {access.in_step()}"))
+// This is one statement with no transaction, since it's asked every few seconds.
+pub fn was_clock_set_back() -> Bool {
+  server_row.required(db.one<Bool>("select {db_clock.today_sql} < since from {access.freshness()}"))
+}
+
+fn mark_up_to_date(edit tx: Tx, from: Date) {
+  tx.execute("update {access.freshness()} set since = {from}")
 }
 
 // Call this before any change. It rebuilds the plans that missed a change while they were past, and
 // no longer are. It also records that the days before today may miss this one.
 pub fn catch_up(edit tx: Tx) {
   claim before build(_, days) {
-    last in_step returned known
+    last freshness returned known
       and (last outdated(_, first, final) returned found
         and first == known.today
-        and final == known.since
+        and final == known.up_to_date_from
         and days == found)
   }
 
   claim if succeeds {
-    last in_step returned known and (if known.today < known.since { build returned _ })
+    last freshness returned known and (if known.today < known.up_to_date_from { build returned _ })
   }
 
-  InStep { today, since } = in_step(edit tx)
-  if today < since {
-    days = outdated(edit tx, today, since)
+  Freshness { today, up_to_date_from } = freshness(edit tx)
+  if today < up_to_date_from {
+    days = outdated(edit tx, today, up_to_date_from)
     _ = build(edit tx, days)
   }
 
-  if today != since { write_in_step(edit tx, today) }
-}
-
-fn write_in_step(edit tx: Tx, since: Date) {
-  tx.execute("update {access.in_step()} set since = {since}")
+  if today != up_to_date_from { mark_up_to_date(edit tx, today) }
 }
 
 // Returns the days whose plans are missing, or aren't what the saved channels, closures and
@@ -178,7 +185,7 @@ pub fn save_forecast(_: Station, edit tx: Tx, day: Date, forecast: NewForecast) 
 // The day has passed, and this is already its own forecast. Planning it again would rewrite its
 // record with today's channels.
 fn is_past_repeat(edit tx: Tx, day: Date, forecast: Forecast) -> Bool {
-  if day >= database.today(edit tx) { return false }
+  if day >= db_clock.today(edit tx) { return false }
   [saved] = saved_between(edit tx, day, day) else return false
   saved.plan.carried_from is none
     and saved.plan.day_forecast().forecast == forecast.sorted_by(given => given.hour)
@@ -188,11 +195,11 @@ fn days_carried_to(edit tx: Tx, source: Date) -> List<Date> {
   claim if succeeds {
     last forecast_days_after(_, asked) returned found
       and asked == source
-      and (last database.today returned today and result == carry.days_from(source, found, today))
+      and (last db_clock.today returned today and result == carry.days_from(source, found, today))
   }
 
   with_forecast = forecast_days_after(edit tx, source)
-  carry.days_from(source, with_forecast, database.today(edit tx))
+  carry.days_from(source, with_forecast, db_clock.today(edit tx))
 }
 
 // Returns the days with a forecast of their own, among those that this day's could reach.
@@ -327,7 +334,7 @@ fn save_headings(edit tx: Tx, plans: [Plan]) {
       left join (
         select day, built_at from {access.plans()}
         where carried_from is null
-          or day <= (select since + 1 from {access.in_step()})
+          or day <= (select since + 1 from {access.freshness()})
           or built_at > now()
       ) seen using (day)
     on conflict (day) do update

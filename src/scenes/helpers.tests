@@ -7,7 +7,6 @@ import time
 import server/db
 import server/scenarios { Reply, TestClient, anonymous, as_user, move_clock, wait }
 import server/test_db
-import ../database
 import ../main { with_server }
 
 // ## Days
@@ -268,7 +267,7 @@ pub fn rule_broken_by(statements: [sql.Statement]) -> Text? {
 // The server goes by the database's clock.
 pub fn move_clock_to(utc: Str) {
   with db.Pool = db.new_pool(), db.Db = test_db.of_scene() {
-    now = db.snapshot(tx => database.now(edit tx))
+    now = db.one<Moment>("select now()") else panic("there's always a row")
     move_clock((time.parse(utc) else panic("not a time")) - now)
   }
 }
