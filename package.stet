@@ -7,5 +7,5 @@ limits src/main.stet
 
   // One file says which rows a statement can reach. Plain SQL can reach any.
   only src/access may use server/tables
-  only src/plans may use src/access.plans, src/access.plan_hours, src/access.freshness
+  only src/saved_plans may use src/access.plans, src/access.plan_hours, src/access.freshness
   nobody may use db.unchecked

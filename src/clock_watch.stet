@@ -3,6 +3,7 @@
 import tasks
 import server/db
 import ./plans
+import ./saved_plans
 
 // It sleeps between its checks, since a job that's due at a time would be put off by that same
 // clock.
@@ -19,5 +20,5 @@ pub fn run() {
 }
 
 fn catch_up_if_set_back() {
-  if plans.was_clock_set_back() { db.transaction(tx => plans.catch_up(edit tx)) }
+  if saved_plans.was_clock_set_back() { db.transaction(tx => plans.catch_up(edit tx)) }
 }

@@ -18,6 +18,7 @@ import ./pages
 import ./plans
 import ./saved_channels
 import ./saved_closures
+import ./saved_plans
 import ./sheet
 
 // The claims of these functions keep the plans in step with the channels and the closures, and no
@@ -26,8 +27,8 @@ claim never uses Db.write except [
   saved_channels.replace,
   saved_closures.insert,
   saved_closures.delete,
-  plans.save,
-  plans.mark_up_to_date,
+  saved_plans.save,
+  saved_plans.mark_up_to_date,
 ]
 
 claim never uses access.channels_to_change except [saved_channels.replace]
@@ -36,9 +37,8 @@ claim never uses access.closures_to_change except [saved_closures.insert, saved_
 claim never uses saved_closures.insert except [closures.close]
 claim never uses saved_closures.delete except [closures.lift]
 
-claim never uses plans.mark_up_to_date except [plans.catch_up]
-
-claim never uses plans.save except [plans.build]
+claim never uses saved_plans.mark_up_to_date except [plans.catch_up]
+claim never uses saved_plans.save except [plans.build]
 
 claim never uses plans.build except [plans.catch_up, plans.save_forecast, plans.rebuild]
 

@@ -10,9 +10,10 @@ import ./closure { Closure }
 import ./database { Day }
 import ./day_plan { PlannedHour }
 import ./db_clock { Now }
-import ./plans { SavedPlan }
+import ./plans
 import ./saved_closures
 import ./wording { alternate_text, built_text, channel_text, frequency_text, start_text }
+import ./saved_plans { SavedPlan }
 
 pub fn add_routes(edit router: http.Router<Text>) {
   router.query("GET /", show_today)

@@ -3,7 +3,7 @@ import time { Hour }
 import zone
 import ./choice { Channel }
 import ./day_plan { PlannedHour }
-import ./plans { SavedPlan }
+import ./saved_plans { SavedPlan }
 
 // The sheet has the unit in its headings, and not in its cells.
 pub table Medium | unit: Str {
