@@ -76,7 +76,7 @@ pub fn closures_to_change(_: Coordinator) -> sql.Writable<Closures, sql.Everyone
   Closures.rows()
 }
 
-// package.stet lets only plans.stet reach these three, since it keeps them up to date.
+// package.stet lets only saved_plans.stet reach these three.
 pub type Plans {}
 Plans is tables.Shared { name = "plan" }
 

@@ -5,6 +5,7 @@ import server/http { Anyone }
 import server/verbs { Verbs }
 import ./access { Coordinator }
 import ./choice { Channel }
+import ./outdated_plans
 import ./plans
 import ./saved_channels
 
@@ -31,9 +32,9 @@ fn replace_channels(coordinator: Coordinator, edit tx: Tx, new: ChannelList) -> 
   }
 
   claim if succeeds { saved_channels.replace(new: new.channels_khz) returned _ }
-  claim before saved_channels.replace { plans.catch_up returned _ }
+  claim before saved_channels.replace { outdated_plans.catch_up returned _ }
 
-  plans.catch_up(edit tx)
+  outdated_plans.catch_up(edit tx)
   saved_channels.replace(coordinator, edit tx, new.channels_khz)
   _ = plans.rebuild(edit tx, :from_today)
   list_channels(edit tx)

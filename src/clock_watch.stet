@@ -2,7 +2,7 @@
 // copy of the server runs it, and all but the first then find nothing to do.
 import tasks
 import server/db
-import ./plans
+import ./outdated_plans
 import ./saved_plans
 
 // It sleeps between its checks, since a job that's due at a time would be put off by that same
@@ -20,5 +20,5 @@ pub fn run() {
 }
 
 fn catch_up_if_set_back() {
-  if saved_plans.was_clock_set_back() { db.transaction(tx => plans.catch_up(edit tx)) }
+  if saved_plans.was_clock_set_back() { db.transaction(tx => outdated_plans.catch_up(edit tx)) }
 }

@@ -9,6 +9,7 @@ import server/verbs { Verbs }
 import ./access { Coordinator }
 import ./closure { Closure }
 import ./db_clock
+import ./outdated_plans
 import ./plan { DayHour }
 import ./plans
 import ./saved_channels
@@ -50,7 +51,7 @@ fn close(coordinator: Coordinator, edit tx: Tx, new: Closure) -> http.Response {
         and current.any(other => other.closure.value == new))
   }
 
-  claim before saved_closures.insert { plans.catch_up returned _ }
+  claim before saved_closures.insert { outdated_plans.catch_up returned _ }
   claim before saved_closures.insert(_, _, saved) {
     (last saved_channels.licensed returned licensed and licensed.has(saved.channel_khz))
       and (last db_clock.today returned day and saved.is_current(day))
@@ -63,7 +64,7 @@ fn close(coordinator: Coordinator, edit tx: Tx, new: Closure) -> http.Response {
       and current.all(other => other.closure.value != saved)
   }
 
-  plans.catch_up(edit tx)
+  outdated_plans.catch_up(edit tx)
   today = db_clock.today(edit tx)
   current = saved_closures.current(edit tx, today)
   if current.first_where(saved => saved.closure.value == new) is some(same) {
@@ -108,9 +109,9 @@ fn lift(coordinator: Coordinator, edit tx: Tx, id: Int) {
   }
 
   claim if succeeds { saved_closures.delete(id: id) returned _ }
-  claim before saved_closures.delete { plans.catch_up returned _ }
+  claim before saved_closures.delete { outdated_plans.catch_up returned _ }
 
-  plans.catch_up(edit tx)
+  outdated_plans.catch_up(edit tx)
   lifted = saved_closures.delete(coordinator, edit tx, id)
   _ = plans.rebuild(edit tx, :affected_by(lifted))
 }

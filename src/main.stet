@@ -14,6 +14,7 @@ import ./closures
 import ./database
 import ./forecasts
 import ./nightly
+import ./outdated_plans
 import ./pages
 import ./plans
 import ./saved_channels
@@ -37,10 +38,14 @@ claim never uses access.closures_to_change except [saved_closures.insert, saved_
 claim never uses saved_closures.insert except [closures.close]
 claim never uses saved_closures.delete except [closures.lift]
 
-claim never uses saved_plans.mark_up_to_date except [plans.catch_up]
+claim never uses saved_plans.mark_up_to_date except [outdated_plans.catch_up]
 claim never uses saved_plans.save except [plans.build]
 
-claim never uses plans.build except [plans.catch_up, plans.save_forecast, plans.rebuild]
+claim never uses plans.build except [
+  outdated_plans.catch_up,
+  forecasts.save_forecast,
+  plans.rebuild,
+]
 
 fn add_routes(edit router: http.Router<Text>, rebuild_hour: Hour) {
   // Every write is safe to repeat without a key.

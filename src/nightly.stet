@@ -5,7 +5,9 @@ import zone
 import server/db { Tx }
 import server/jobs_sql
 import ./db_clock
+import ./outdated_plans
 import ./plans
+import ./shown_plans
 
 // The hour is in UTC, so which one is night depends on the net's region.
 pub fn read_hour() -> Hour { settings.int("REBUILD_HOUR", 0, 23) else 22 }
@@ -15,9 +17,9 @@ pub fn run(hour: Hour) {
 }
 
 fn rebuild_next_day(edit tx: Tx) {
-  plans.catch_up(edit tx)
+  outdated_plans.catch_up(edit tx)
   day = db_clock.today(edit tx).plus_days(1) else panic("the calendar has ended")
-  saved = plans.find(edit tx, day)
+  saved = shown_plans.find(edit tx, day)
     else return tx.log_after_commit("warning: there is no plan for {day}, since it has no forecast")
 
   _ = plans.rebuild(edit tx, :one_day(day))

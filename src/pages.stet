@@ -10,8 +10,8 @@ import ./closure { Closure }
 import ./database { Day }
 import ./day_plan { PlannedHour }
 import ./db_clock { Now }
-import ./plans
 import ./saved_closures
+import ./shown_plans
 import ./wording { alternate_text, built_text, channel_text, frequency_text, start_text }
 import ./saved_plans { SavedPlan }
 
@@ -28,7 +28,7 @@ fn show_today(_: Anyone, edit tx: Tx) -> http.Response {
 fn show_day(_: Anyone, edit tx: Tx, day: Day) -> http.Response { respond(edit tx, day) }
 
 fn respond(edit tx: Tx, day: Date) -> http.Response {
-  match plans.find(edit tx, day) {
+  match shown_plans.find(edit tx, day) {
     some(saved) => {
       now = db_clock.now(edit tx)
 

@@ -7,7 +7,7 @@ import server/sheets
 import server/verbs { Verbs }
 import ./database { Day }
 import ./day_plan
-import ./plans
+import ./shown_plans
 import ./wording { alternate_text, built_text, channel_text, start_text }
 
 pub fn add_routes(edit router: http.Router<Text>) {
@@ -17,8 +17,8 @@ pub fn add_routes(edit router: http.Router<Text>) {
 // Each row has the day and the time of the build, so that a printed sheet can be told from a newer
 // one.
 fn download(_: Anyone, edit tx: Tx, day: Day) -> http.Response {
-  saved =
-    plans.find(edit tx, day) else fail error.not_found("no forecast has been uploaded for this day")
+  saved = shown_plans.find(edit tx, day)
+    else fail error.not_found("no forecast has been uploaded for this day")
 
   var sheet = csv.Writer.for_people(',')
   sheet.write_row([

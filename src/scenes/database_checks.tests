@@ -8,7 +8,7 @@ import ../choice
 import ../closure { Closure }
 import ../day_plan
 import ../plan { Plan }
-import ../plans
+import ../shown_plans
 import ../main { with_server }
 import ./helpers {
   all_day, commit, day_3, forecast_a, listed_channels, move_clock_to, must_license, must_upload,
@@ -213,7 +213,7 @@ fn outcome_of(writes: [sql.Statement]) -> (List<choice.Channel>, List<Closure>, 
     licensed = tx.all<choice.Channel>("select khz from channel")
     closures = tx.all<Closure>("select * from closure")
     saved = tx.all<time.Date>("select day from plan")
-      .map(day => (plans.find(edit tx, day) else panic("a plan has no hours")).plan)
+      .map(day => (shown_plans.find(edit tx, day) else panic("a plan has no hours")).plan)
     tx.rollback()
     some((licensed, closures, saved))
   }) catch error.Error {
