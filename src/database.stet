@@ -1,7 +1,7 @@
 // The tables. Frequencies are in whole kilohertz.
 import sql
 import time { Date }
-import server/db { Tx }
+import server/db
 import server/jobs_sql
 
 const plan_rules: Sql = embed "plan_rules.sql"

@@ -6,7 +6,6 @@ import server/http { Anyone }
 import server/sheets
 import server/verbs { Verbs }
 import ./database { Day }
-import ./day_plan
 import ./shown_plans
 import ./wording { alternate_text, built_text, channel_text, start_text }
 
