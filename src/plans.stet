@@ -65,7 +65,12 @@ fn plans_in_scope(edit tx: Tx, scope: Scope) -> List<Plan> {
     match scope {
       :from_today =>
         last saved_plans.from_today returned found and result == found.map(saved => saved.plan)
-      :affected_by(closure) => last saved_plans.from_today returned found
+      :affected_by(closure) => last saved_plans.current_between(_, first, final) returned found
+        and (every day: Date {
+          if closure.affects(day) {
+            first <= day and (if final is some(end) { day <= end })
+          }
+        })
         and result
           == found.filter(saved => closure.affects(saved.plan.day)).map(saved => saved.plan)
       :one_day(day) => last saved_plans.between(_, first, final) returned found
@@ -77,8 +82,11 @@ fn plans_in_scope(edit tx: Tx, scope: Scope) -> List<Plan> {
 
   wanted = match scope {
     :from_today => saved_plans.from_today(edit tx)
-    :affected_by(closure) =>
-      saved_plans.from_today(edit tx).filter(saved => closure.affects(saved.plan.day))
+    :affected_by(closure) => {
+      day_after = closure.last_day?.plus_days(1)  // It may run on past midnight.
+      saved_plans.current_between(edit tx, closure.first_day, day_after)
+        .filter(saved => closure.affects(saved.plan.day))
+    }
     :one_day(day) => saved_plans.between(edit tx, day, day)
   }
 
@@ -88,7 +96,9 @@ fn plans_in_scope(edit tx: Tx, scope: Scope) -> List<Plan> {
 // Returns the hours from today on that have no channel, and would have one without this closure,
 // which is saved. If it has a twin, there are none.
 pub fn hours_lost_to(edit tx: Tx, closure: Closure) -> List<DayHour> {
+  // A day that has a channel in every hour has lost none, so it needn't be planned again.
   with_it = plans_in_scope(edit tx, :affected_by(closure))
+    .filter(plan => plan.hours.any(planned => planned.channel_khz is none))
   if with_it.is_empty() { return [] }
 
   licensed = saved_channels.licensed(edit tx)

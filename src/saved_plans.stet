@@ -31,6 +31,14 @@ pub fn from_today(edit tx: Tx) -> List<SavedPlan> {
   read_where(edit tx, "day >= {db_clock.today_sql}")
 }
 
+// Leaves out any day that has passed. With no last day, it goes on to the last plan.
+pub fn current_between(edit tx: Tx, first: Date, last: Date?) -> List<SavedPlan> {
+  read_where(
+    edit tx,
+    "day between greatest({first}, {db_clock.today_sql}) and coalesce({last}::date, 'infinity')",
+  )
+}
+
 // Both tables get the condition, since Postgres doesn't pass a range of days across a join.
 fn read_where(edit tx: Tx, is_wanted: sql.Fragment<SavedPlan>) -> List<SavedPlan> {
   claim if succeeds {
