@@ -1,4 +1,5 @@
-// The tables. Frequencies are in whole kilohertz.
+// The tables. Frequencies are in whole kilohertz. Later steps replace parts of earlier ones, so see
+// DATABASE-CHECKS.md for the checks that are in force.
 import sql
 import time { Date }
 import server/db
