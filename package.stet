@@ -9,3 +9,7 @@ limits src/main.stet
   only src/access may use server/tables
   only src/saved_plans may use src/access.plans, src/access.plan_hours, src/access.freshness
   nobody may use db.unchecked
+
+  // A reader goes through shown_plans, which holds back a plan that's hidden or out of date.
+  only src/forecasts, src/outdated_plans, src/plans, src/shown_plans may use src/saved_plans.between
+  only src/plans may use src/saved_plans.from_today, src/saved_plans.current_between

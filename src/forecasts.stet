@@ -28,6 +28,7 @@ data Upload is Json { hours: NewForecast }
 
 fn upload(station: Station, edit tx: Tx, day: Day, new: Upload) {
   claim before save_forecast { outdated_plans.catch_up returned _ }
+  claim if succeeds { save_forecast(day: day, forecast: new.hours) returned _ }
 
   if time.days_between(db_clock.today(edit tx), day) > max_days_ahead {
     fail error.bad_request("that day is more than {max_days_ahead} days ahead")

@@ -15,8 +15,7 @@ pub fn carried_over(day: Date, forecast: Forecast, later: [Date]) -> List<DayFor
 }
 
 pub fn DayForecast.plan(self, licensed: [Channel], closures: [Closure]) -> Plan {
-  // It's the plan that those channels and closures and this forecast give, and is marked as that
-  // is.
+  // It's the plan that those channels and closures give, and is carried over if the forecast is.
   claim result.day == @day and result.carried_from == @carried_from
   claim result.hours == day_plan.plan_hours(licensed, closures, @day, @forecast)
 
